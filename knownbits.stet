@@ -7,6 +7,8 @@ pub module
 
 must not panic
 
+part notation
+
 pub type Width = Int where 1 <= it <= 64
 
 pub type Bit = zero | one | unknown
@@ -22,13 +24,15 @@ pub type KnownBits { pub readonly width: Width, pub readonly ones: u64, maybe_on
 KnownBits is Equal
 
 // Why some bits can't be made into a KnownBits.
-pub type InvalidBits = outside_width | contradictory
+pub type InvalidBits = outside_width | contradictory | digit_count(Int) | bad_digit(Int)
 
 InvalidBits is Shown {
   fn text(self) -> Text {
     match self {
       :outside_width => "a known bit lies outside the width"
       :contradictory => "a bit is given as both zero and one"
+      :digit_count(count) => "expected 1 to 64 digits, but found {count}"
+      :bad_digit(at) => "expected 0, 1 or ? at byte {at}"
     }
   }
 }

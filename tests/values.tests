@@ -1,3 +1,5 @@
+import knownbits { KnownBits }
+
 test "masks say which bits are zero, one and unknown" {
   bits = KnownBits.from_masks(4, zeros: 0b0100, ones: 0b0001)
   expect [0, 1, 2, 3].map(i => bits.bit(i)) == [:one, :unknown, :zero, :unknown]
