@@ -7,7 +7,7 @@ pub module
 
 must not panic
 
-part notation
+part notation, join
 
 pub type Width = Int where 1 <= it <= 64
 

@@ -20,3 +20,40 @@ pub fn Sample.known(self, width: Width) -> KnownBits {
   shown = wrap(~@hidden.rotate_right(@turn / 4), width)
   KnownBits.from_masks(width, zeros: shown & ~@integer(width), ones: shown & @integer(width))
 }
+
+// Returns every KnownBits of this width. There are 3 to the power of `width`.
+pub fn every_value(width: Width) -> List<KnownBits> {
+  var texts: List<Text> = [""]
+  for _ in 0..width {
+    texts = texts.flat_map(text => [text + "0", text + "1", text + "?"])
+  }
+
+  texts.map(text => bits(text))
+}
+
+// Returns each integer that can be made by filling in the unknown bits.
+pub fn members(known: KnownBits) -> List<u64> {
+  var integers: List<u64> = [0]
+  for index in 0..known.width {
+    with_bit = integers.map(x => x + (u64(1) << index))
+    match known.bit(index) {
+      :zero => {}
+      :one => integers = with_bit
+      :unknown => integers += with_bit
+    }
+  }
+
+  integers
+}
+
+// Returns the best possible answer for these integers, which knows each bit that they all share.
+pub fn shared_bits(width: Width, integers: [u64]) -> KnownBits {
+  var zeros = u64(0), ones = u64(0)
+  for index in 0..width {
+    place = u64(1) << index
+    if integers.all(x => x & place == 0) { zeros += place }
+    if integers.all(x => x & place != 0) { ones += place }
+  }
+
+  KnownBits.from_masks(width, zeros, ones)
+}
