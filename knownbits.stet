@@ -7,7 +7,7 @@ pub module
 
 must not panic
 
-part notation, join
+part notation, join, logic
 
 pub type Width = Int where 1 <= it <= 64
 
@@ -109,6 +109,12 @@ pub fn KnownBits.value(self) -> u64? {
 
 // Returns true if x fits the width and agrees with every known bit.
 pub fn KnownBits.allows(self, x: u64) -> Bool { @ones & ~x == 0 and x & ~@maybe_ones == 0 }
+
+// Returns the low `width` bits of `value`, with those in `unknowns` made unknown.
+fn blurred(width: Width, value: u64, unknowns: u64) -> KnownBits {
+  mask = all_ones(width)
+  KnownBits { width, ones: value & ~unknowns & mask, maybe_ones: (value | unknowns) & mask }
+}
 
 fn all_ones(width: Width) -> u64 { u64.max_value() >> (64 - width) }
 

@@ -1,5 +1,5 @@
 // Laws that take several calls to state. Each operation's own claims are beside its code.
-import ./knownbits { KnownBits }
+import ./knownbits { KnownBits, complement }
 
 pub proof fn joins_ignore_order_and_grouping(a: KnownBits, b: KnownBits, c: KnownBits) {
   require a.width == b.width, b.width == c.width
@@ -7,4 +7,55 @@ pub proof fn joins_ignore_order_and_grouping(a: KnownBits, b: KnownBits, c: Know
   claim a.join(b) == b.join(a)
   claim a.join(b).join(c) == a.join(b.join(c))
   claim a.join(a) == a
+}
+
+// A bitwise operation loses nothing, since each integer that its answer allows is a real result.
+// Each proof names operands that give it.
+
+pub proof fn not_is_exact(a: KnownBits, z: u64) {
+  require a.bit_not().allows(z)
+
+  claim any x: u64 { a.allows(x) and complement(x, a.width) == z }
+
+  spec x = complement(z, a.width)
+  prove a.allows(x) and complement(x, a.width) == z
+}
+
+pub proof fn and_is_exact(a: KnownBits, b: KnownBits, z: u64) {
+  require a.width == b.width, a.bit_and(b).allows(z)
+
+  claim any x: u64, y: u64 { a.allows(x) and b.allows(y) and x & y == z }
+
+  spec x = z | a.ones
+  spec y = z | b.ones
+  prove a.allows(x) and b.allows(y) and x & y == z
+}
+
+pub proof fn or_is_exact(a: KnownBits, b: KnownBits, z: u64) {
+  require a.width == b.width, a.bit_or(b).allows(z)
+
+  claim any x: u64, y: u64 { a.allows(x) and b.allows(y) and x | y == z }
+
+  spec x = z & ~a.zeros()
+  spec y = z & ~b.zeros()
+  prove a.allows(x) and b.allows(y) and x | y == z
+}
+
+pub proof fn xor_is_exact(a: KnownBits, b: KnownBits, z: u64) {
+  require a.width == b.width, a.bit_xor(b).allows(z)
+
+  claim any x: u64, y: u64 { a.allows(x) and b.allows(y) and x ^ y == z }
+
+  spec x = a.ones | ((z ^ b.ones) & a.unknowns())
+  spec y = x ^ z
+  prove a.allows(x) and b.allows(y) and x ^ y == z
+}
+
+pub proof fn known_logic_is_known(a: KnownBits, b: KnownBits) {
+  require a.width == b.width, a.unknowns() == 0, b.unknowns() == 0
+
+  claim a.bit_not().unknowns() == 0
+  claim a.bit_and(b).unknowns() == 0
+  claim a.bit_or(b).unknowns() == 0
+  claim a.bit_xor(b).unknowns() == 0
 }

@@ -57,3 +57,8 @@ pub fn shared_bits(width: Width, integers: [u64]) -> KnownBits {
 
   KnownBits.from_masks(width, zeros, ones)
 }
+
+// Returns the best possible answer for an operation, by running it on every pair of integers.
+pub fn best_answer(a: KnownBits, b: KnownBits, operation: fn(u64, u64) -> u64) -> KnownBits {
+  shared_bits(a.width, members(a).flat_map(x => members(b).map(y => operation(x, y))))
+}
