@@ -7,7 +7,8 @@ pub module
 
 must not panic
 
-part notation, join, logic
+part notation, join, logic, arithmetic
+part proofs/wrapping
 
 pub type Width = Int where 1 <= it <= 64
 

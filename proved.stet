@@ -59,3 +59,10 @@ pub proof fn known_logic_is_known(a: KnownBits, b: KnownBits) {
   claim a.bit_or(b).unknowns() == 0
   claim a.bit_xor(b).unknowns() == 0
 }
+
+pub proof fn known_arithmetic_is_known(a: KnownBits, b: KnownBits) {
+  require a.width == b.width, a.unknowns() == 0, b.unknowns() == 0
+
+  claim a.add(b).unknowns() == 0
+  claim a.subtract(b).unknowns() == 0
+}

@@ -1,0 +1,35 @@
+// Lemmas about arithmetic on 64-bit words, and how it relates to the claims' exact arithmetic.
+part of knownbits
+
+spec fn between(low: u64, x: u64, high: u64) -> Bool { low & ~x == 0 and x & ~high == 0 }
+
+// Whether x and y are the same apart from the bits in `unknowns`.
+spec fn agree(x: u64, y: u64, unknowns: u64) -> Bool { (x ^ y) & ~unknowns == 0 }
+
+proof fn sum_wraps(x: u64, y: u64, width: Width) {
+  claim wrapped(x + y, width) == (x +% y) & all_ones(width) by { cases width }
+}
+
+proof fn difference_wraps(x: u64, y: u64, width: Width) {
+  claim wrapped(x - y, width) == (x -% y) & all_ones(width) by { cases width }
+}
+
+proof fn carries_are_bounded(a_low: u64, x: u64, a_high: u64, b_low: u64, y: u64, b_high: u64) {
+  require between(a_low, x, a_high), between(b_low, y, b_high)
+
+  claim agree(
+    x +% y,
+    a_low +% b_low,
+    ((a_low +% b_low) ^ (a_high +% b_high)) | (a_high & ~a_low) | (b_high & ~b_low),
+  ) by bits
+}
+
+proof fn borrows_are_bounded(a_low: u64, x: u64, a_high: u64, b_low: u64, y: u64, b_high: u64) {
+  require between(a_low, x, a_high), between(b_low, y, b_high)
+
+  claim agree(
+    x -% y,
+    a_low -% b_high,
+    ((a_low -% b_high) ^ (a_high -% b_low)) | (a_high & ~a_low) | (b_high & ~b_low),
+  ) by bits
+}
