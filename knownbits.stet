@@ -7,7 +7,7 @@ pub module
 
 must not panic
 
-part notation, join, logic, arithmetic
+part notation, join, logic, arithmetic, bounds
 part proofs/wrapping
 
 pub type Width = Int where 1 <= it <= 64

@@ -62,3 +62,8 @@ pub fn shared_bits(width: Width, integers: [u64]) -> KnownBits {
 pub fn best_answer(a: KnownBits, b: KnownBits, operation: fn(u64, u64) -> u64) -> KnownBits {
   shared_bits(a.width, members(a).flat_map(x => members(b).map(y => operation(x, y))))
 }
+
+// Returns the number that x stands for in two's complement.
+pub fn to_signed(x: u64, width: Width) -> i128 {
+  if i128(x) * 2 < modulus(width) { x } else { i128(x) - modulus(width) }
+}
