@@ -7,7 +7,7 @@ pub module
 
 must not panic
 
-part notation, join, logic, arithmetic, bounds
+part notation, join, logic, arithmetic, bounds, comparisons
 part proofs/wrapping
 
 pub type Width = Int where 1 <= it <= 64

@@ -1,5 +1,5 @@
 // Laws that take several calls to state. Each operation's own claims are beside its code.
-import ./knownbits { KnownBits, complement }
+import ./knownbits { Comparison, KnownBits, complement }
 
 pub proof fn joins_ignore_order_and_grouping(a: KnownBits, b: KnownBits, c: KnownBits) {
   require a.width == b.width, b.width == c.width
@@ -65,4 +65,12 @@ pub proof fn known_arithmetic_is_known(a: KnownBits, b: KnownBits) {
 
   claim a.add(b).unknowns() == 0
   claim a.subtract(b).unknowns() == 0
+}
+
+pub proof fn known_comparisons_are_known(a: KnownBits, comparison: Comparison, b: KnownBits) {
+  require a.width == b.width, a.unknowns() == 0, b.unknowns() == 0
+
+  claim a.compare(comparison, b) != :unknown
+
+  prove a.value() == a.ones and b.value() == b.ones
 }
