@@ -7,8 +7,8 @@ pub module
 
 must not panic
 
-part notation, join, logic, arithmetic, bounds, comparisons
-part proofs/wrapping
+part notation, join, logic, arithmetic, bounds, comparisons, shifts
+part proofs/wrapping, proofs/shifting
 
 pub type Width = Int where 1 <= it <= 64
 

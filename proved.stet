@@ -1,5 +1,5 @@
 // Laws that take several calls to state. Each operation's own claims are beside its code.
-import ./knownbits { Comparison, KnownBits, complement }
+import ./knownbits { Comparison, KnownBits, Shift, complement }
 
 pub proof fn joins_ignore_order_and_grouping(a: KnownBits, b: KnownBits, c: KnownBits) {
   require a.width == b.width, b.width == c.width
@@ -73,4 +73,10 @@ pub proof fn known_comparisons_are_known(a: KnownBits, comparison: Comparison, b
   claim a.compare(comparison, b) != :unknown
 
   prove a.value() == a.ones and b.value() == b.ones
+}
+
+pub proof fn known_shifts_are_known(a: KnownBits, kind: Shift, amount: KnownBits) {
+  require a.unknowns() == 0, amount.unknowns() == 0
+
+  claim a.shift(kind, amount).unknowns() == 0
 }
