@@ -7,8 +7,8 @@ pub module
 
 must not panic
 
-part notation, join, logic, arithmetic, bounds, comparisons, shifts
-part proofs/wrapping, proofs/shifting
+part notation, join, logic, arithmetic, bounds, comparisons, shifts, multiplication
+part proofs/wrapping, proofs/shifting, proofs/multiplying
 
 pub type Width = Int where 1 <= it <= 64
 

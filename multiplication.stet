@@ -1,0 +1,112 @@
+// Wrapping multiplication. It may leave a bit unknown that's the same in every product.
+part of knownbits
+
+// Write x as the known ones of self plus the rest of x, and y in the same way. Then
+//     x * y = (ones of x) * (ones of y) + (ones of y) * (rest of x) + x * (rest of y)
+// The first part is exact, and the others take one step for each unknown bit.
+pub fn KnownBits.multiply(self, other: KnownBits) -> KnownBits {
+  require @width == other.width
+
+  claim result.width == @width
+  claim every x: u64, y: u64 {
+    if @allows(x) and other.allows(y) { result.allows(wrapped(x * y, @width)) }
+  }
+
+  claim if @unknowns() | other.unknowns() == 0 { result.unknowns() == 0 }
+
+  // The low bits of a product don't depend on the width, so this works on whole words.
+  known_part = word(@ones *% other.ones)
+  middle = known_part.add_product(word(other.ones), @unknowns())
+  total = middle.add_product(KnownBits { ..self, width: 64 }, other.unknowns())
+
+  // The steps can overestimate how far a carry gets, so that 8 bits times 8 would seem to need 17.
+  mask = all_ones(@width) & product_mask(@maybe_ones, other.maybe_ones)
+  answer = KnownBits { width: @width, ones: total.ones & mask, maybe_ones: total.maybe_ones & mask }
+  prove every x: u64, y: u64 {
+    if @allows(x) and other.allows(y) { answer.allows(wrapped(x * y, @width)) }
+  } by {
+    spec first = @ones *% other.ones
+    spec second = first +% (other.ones *% (x & ~@ones))
+    parts_are_allowed(self, x)
+    parts_are_allowed(other, y)
+    prove known_part.allows(first) and word(other.ones).allows(other.ones)
+    prove middle.allows(second)
+    prove total.allows(second +% (x *% (y & ~other.ones)))
+    product_splits(@ones, x, other.ones, y)
+    prove total.allows(x *% y)
+    prove (x *% y) & ~product_mask(@maybe_ones, other.maybe_ones) == 0
+    product_wraps(x, y, @width)
+    masking_is_allowed(total, x *% y, product_mask(@maybe_ones, other.maybe_ones), answer)
+  }
+
+  answer
+}
+
+// Adds `factor` times a number that may have any of the bits in `choices`, by long multiplication.
+// Joining at each step, and not adding "the row or zero", keeps track of a row's bits arriving
+// together.
+fn KnownBits.add_product(self, factor: KnownBits, choices: u64) -> KnownBits {
+  require @width == 64
+
+  claim result.width == 64
+  claim every start: u64, x: u64, y: u64 {
+    if @allows(start) and factor.allows(x) and y & ~choices == 0 {
+      result.allows(start +% (x *% y))
+    }
+  }
+
+  claim if choices == 0 { result == self }
+
+  var total = self, rest = choices
+  while rest != 0 {
+    invariant total.width == 64, rest & ~choices == 0
+    invariant if choices == 0 { total == self }
+    invariant every start: u64, x: u64, y: u64 {
+      if @allows(start) and factor.allows(x) and y & ~choices == 0 {
+        total.allows(start +% (x *% (y & ~rest)))
+      }
+    }
+
+    place = rest.trailing_zeros()
+    row = KnownBits {
+      width: 64,
+      ones: factor.ones <<% place,
+      maybe_ones: factor.maybe_ones <<% place,
+    }
+
+    sum = total.add(row)
+    next = total.join(sum)
+    next_rest = rest & (rest - 1)
+    prove every start: u64, x: u64, y: u64 {
+      if @allows(start) and factor.allows(x) and y & ~choices == 0 {
+        next.allows(start +% (x *% (y & ~next_rest)))
+      }
+    } by {
+      spec before = start +% (x *% (y & ~rest))
+      prove total.allows(before)
+      prove row.allows(x <<% place)
+      prove sum.allows(wrapped(before + (x <<% place), 64))
+      one_row(start, x, y, rest)
+    }
+
+    total = next
+    rest = next_rest
+  }
+
+  total
+}
+
+// Returns the bits that can be set in a product of two numbers that are at most a and b.
+fn product_mask(a: u64, b: u64) -> u64 {
+  claim every x: u64, y: u64 {
+    if x <= a and y <= b { (x *% y) & ~result == 0 }
+  } by {
+    prove x * y <= a * b
+    if 0 < a * b <= u64.max_value() { bit_width_covers(u64(x * y), u64(a * b)) }
+  }
+
+  greatest = a.checked_mul(b) else return u64.max_value()
+  if greatest == 0 { 0 } else { all_ones(greatest.bit_width()) }
+}
+
+fn word(value: u64) -> KnownBits { KnownBits { width: 64, ones: value, maybe_ones: value } }

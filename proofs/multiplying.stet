@@ -1,0 +1,52 @@
+// Lemmas about multiplying 64-bit words.
+part of knownbits
+
+proof fn product_wraps(x: u64, y: u64, width: Width) {
+  claim wrapped(x * y, width) == (x *% y) & all_ones(width) by { cases width }
+}
+
+proof fn product_splits(x_ones: u64, x: u64, y_ones: u64, y: u64) {
+  require x_ones & ~x == 0, y_ones & ~y == 0
+
+  claim x *% y == (x_ones *% y_ones) +% (y_ones *% (x & ~x_ones)) +% (x *% (y & ~y_ones))
+
+  prove x & ~x_ones == x - x_ones
+  prove y & ~y_ones == y - y_ones
+}
+
+// Taking one more bit of y into account either changes nothing, or adds one row.
+proof fn one_row(start: u64, x: u64, y: u64, rest: u64) {
+  require rest != 0
+
+  spec place = rest.trailing_zeros()
+  spec before = start +% (x *% (y & ~rest))
+  spec after = start +% (x *% (y & ~(rest & (rest - 1))))
+  claim after == before or after == wrapped(before + (x <<% place), 64)
+
+  spec done = y & ~rest
+  spec next = y & ~(rest & (rest - 1))
+  prove next == done or next == done + (1 << place)
+}
+
+proof fn bit_width_covers(x: u64, greatest: u64) {
+  require x <= greatest, greatest != 0
+
+  claim x & ~all_ones(greatest.bit_width()) == 0
+}
+
+proof fn parts_are_allowed(known: KnownBits, x: u64) {
+  require known.allows(x)
+
+  claim (x & ~known.ones) & ~known.unknowns() == 0
+  claim known.ones & ~x == 0
+  claim x <= known.maybe_ones
+}
+
+proof fn masking_is_allowed(total: KnownBits, x: u64, possible: u64, answer: KnownBits) {
+  spec mask = all_ones(answer.width) & possible
+
+  require total.allows(x), x & ~possible == 0
+  require answer.ones == total.ones & mask, answer.maybe_ones == total.maybe_ones & mask
+
+  claim answer.allows(x & all_ones(answer.width))
+}
