@@ -7,7 +7,7 @@ pub module
 
 must not panic
 
-part notation, join, logic, arithmetic, bounds, comparisons, shifts, multiplication
+part notation, join, logic, arithmetic, bounds, comparisons, shifts, multiplication, widths
 part proofs/wrapping, proofs/shifting, proofs/multiplying
 
 pub type Width = Int where 1 <= it <= 64

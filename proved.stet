@@ -1,5 +1,5 @@
 // Laws that take several calls to state. Each operation's own claims are beside its code.
-import ./knownbits { Comparison, KnownBits, Shift, complement }
+import ./knownbits { Comparison, KnownBits, Shift, Width, complement }
 
 pub proof fn joins_ignore_order_and_grouping(a: KnownBits, b: KnownBits, c: KnownBits) {
   require a.width == b.width, b.width == c.width
@@ -79,4 +79,12 @@ pub proof fn known_shifts_are_known(a: KnownBits, kind: Shift, amount: KnownBits
   require a.unknowns() == 0, amount.unknowns() == 0
 
   claim a.shift(kind, amount).unknowns() == 0
+}
+
+pub proof fn known_resizes_are_known(a: KnownBits, width: Width) {
+  require a.unknowns() == 0
+
+  claim if width >= a.width { a.zero_extend(width).unknowns() == 0 }
+  claim if width >= a.width { a.sign_extend(width).unknowns() == 0 }
+  claim if width <= a.width { a.truncate(width).unknowns() == 0 }
 }

@@ -33,3 +33,26 @@ proof fn borrows_are_bounded(a_low: u64, x: u64, a_high: u64, b_low: u64, y: u64
     ((a_low -% b_high) ^ (a_high -% b_low)) | (a_high & ~a_low) | (b_high & ~b_low),
   ) by bits
 }
+
+proof fn signed_wraps(n: Int, width: Width) {
+  claim wrapped(n, width) == u64.wrap(n) & all_ones(width) by { cases width }
+}
+
+proof fn extending_keeps_order(low: u64, x: u64, high: u64, width: Width) {
+  require between(low, x, high)
+
+  spec extended_low = u64.wrap(sign_extended(low, width))
+  claim agree(
+    u64.wrap(sign_extended(x, width)),
+    extended_low,
+    extended_low ^ u64.wrap(sign_extended(high, width)),
+  ) by {
+    cases width
+  }
+}
+
+proof fn blurred_allows(width: Width, value: u64, unknowns: u64, x: u64) {
+  require agree(x, value, unknowns)
+
+  claim blurred(width, value, unknowns).allows(x & all_ones(width))
+}
