@@ -6,6 +6,7 @@
 pub module
 
 must not panic
+must terminate
 
 part notation, join, logic, arithmetic, bounds, comparisons, shifts, multiplication, widths
 part proofs/wrapping, proofs/shifting, proofs/multiplying

@@ -59,6 +59,7 @@ fn KnownBits.add_product(self, factor: KnownBits, choices: u64) -> KnownBits {
 
   var total = self, rest = choices
   while rest != 0 {
+    decreases rest
     invariant total.width == 64, rest & ~choices == 0
     invariant if choices == 0 { total == self }
     invariant every start: u64, x: u64, y: u64 {

@@ -16,6 +16,7 @@ pub fn KnownBits.shift(self, kind: Shift, amount: KnownBits) -> KnownBits {
   // may not happen. So it takes at most seven steps, however many amounts are possible.
   var answer = @shift_by(kind, amount.ones), rest = amount.unknowns()
   while rest != 0 {
+    decreases rest
     invariant answer.width == @width, rest & ~amount.unknowns() == 0
     invariant every x: u64, count: u64 {
       if @allows(x) and amount.allows(count) {
