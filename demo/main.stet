@@ -1,0 +1,48 @@
+// Three small uses of the package: two from a compiler, and one from a circuit tool.
+import knownbits { KnownBits }
+
+// `x & mask` does nothing if each bit that it clears is already known to be zero.
+fn is_redundant(mask: u64, x: KnownBits) -> Bool { x.unsigned_max() & ~mask == 0 }
+
+fn check_masks() {
+  byte = KnownBits.unknown(8).zero_extend(32)
+  product = byte.multiply(byte)
+  Console.print("A byte times a byte is {product}")
+  for mask in [u64(0xffff), 0x7fff] {
+    verdict = if is_redundant(mask, product) { "can be removed" } else { "has to stay" }
+    Console.print("  & 0x{mask.hex(4)} {verdict}")
+  }
+}
+
+// Finds what's true on every pass of a loop that starts at 3 and adds 8. A join can only forget
+// bits, so this settles within `width` rounds.
+fn analyze_loop() {
+  step = KnownBits.constant(16, 8)
+  var offset = KnownBits.constant(16, 3)
+  loop {
+    next = offset.join(offset.add(step))
+    if next == offset { break }
+    offset = next
+  }
+
+  Console.print("An offset that starts at 3 and grows by 8 is {offset}")
+  Console.print("  Is it ever 64? {offset.compare(:equal, KnownBits.constant(16, 64)).name}")
+}
+
+// A selector's low wire is tied to 0, so half of a decoder's outputs can never turn on.
+fn find_stuck_wires() {
+  selector = KnownBits.parse("??0")
+  outputs = KnownBits.constant(8, 1).shift(:left, selector)
+  Console.print("A decoder whose selector is {selector} puts out {outputs}")
+  for wire in 0..outputs.width {
+    if outputs.bit(wire) != :unknown {
+      Console.print("  Wire {wire} is always {outputs.bit(wire).name}")
+    }
+  }
+}
+
+fn main() {
+  check_masks()
+  analyze_loop()
+  find_stuck_wires()
+}
