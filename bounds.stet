@@ -45,7 +45,7 @@ pub fn KnownBits.signed_max(self) -> Int {
 fn KnownBits.unknown_sign(self) -> u64 { @unknowns() & (u64(1) << (@width - 1)) }
 
 fn sign_extended(x: u64, width: Width) -> Int {
-  claim if fits(x, width) { result == signed(x, width) } by { cases width }
+  claim if fits(x, width) { result == signed(x, width) }
 
   Int.wrap(x <<% (64 - width)) >> (64 - width)
 }

@@ -31,10 +31,13 @@ pub fn KnownBits.multiply(self, other: KnownBits) -> KnownBits {
     parts_are_allowed(other, y)
     prove known_part.allows(first) and word(other.ones).allows(other.ones)
     prove middle.allows(second)
+
+    // The total allows the sum of the three parts, which is the product.
     prove total.allows(second +% (x *% (y & ~other.ones)))
     product_splits(@ones, x, other.ones, y)
-    prove total.allows(x *% y)
-    prove (x *% y) & ~product_mask(@maybe_ones, other.maybe_ones) == 0
+
+    // So it allows the product, which has no bit that the mask clears.
+    prove total.allows(x *% y) and (x *% y) & ~product_mask(@maybe_ones, other.maybe_ones) == 0
     product_wraps(x, y, @width)
     masking_is_allowed(total, x *% y, product_mask(@maybe_ones, other.maybe_ones), answer)
   }
@@ -60,8 +63,6 @@ fn KnownBits.add_product(self, factor: KnownBits, choices: u64) -> KnownBits {
   var total = self, rest = choices
   while rest != 0 {
     decreases rest
-    invariant total.width == 64, rest & ~choices == 0
-    invariant if choices == 0 { total == self }
     invariant every start: u64, x: u64, y: u64 {
       if @allows(start) and factor.allows(x) and y & ~choices == 0 {
         total.allows(start +% (x *% (y & ~rest)))
@@ -83,10 +84,7 @@ fn KnownBits.add_product(self, factor: KnownBits, choices: u64) -> KnownBits {
         next.allows(start +% (x *% (y & ~next_rest)))
       }
     } by {
-      spec before = start +% (x *% (y & ~rest))
-      prove total.allows(before)
       prove row.allows(x <<% place)
-      prove sum.allows(wrapped(before + (x <<% place), 64))
       one_row(start, x, y, rest)
     }
 
@@ -102,7 +100,6 @@ fn product_mask(a: u64, b: u64) -> u64 {
   claim every x: u64, y: u64 {
     if x <= a and y <= b { (x *% y) & ~result == 0 }
   } by {
-    prove x * y <= a * b
     if 0 < a * b <= u64.max_value() { bit_width_covers(u64(x * y), u64(a * b)) }
   }
 

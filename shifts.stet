@@ -51,15 +51,16 @@ pub fn KnownBits.shift_by(self, kind: Shift, count: u64) -> KnownBits {
   claim every x: u64 {
     if @allows(x) { result.allows(shifted(x, kind, count, @width)) }
   } by {
-    allowed_fits(self, x)
+    // x stays above the ones as they move,
     shifts_keep_order(@ones, x, kind, count, @width)
+
+    // and below the bits that may be one.
     shifts_keep_order(x, @maybe_ones, kind, count, @width)
   }
 
   claim if @unknowns() == 0 { result.unknowns() == 0 }
 
   proof allowed_fits(self, @ones)
-  proof shifts_keep_order(@ones, @maybe_ones, kind, count, @width)
   KnownBits {
     width: @width,
     ones: shift_word(@ones, kind, count, @width),
@@ -69,10 +70,7 @@ pub fn KnownBits.shift_by(self, kind: Shift, count: u64) -> KnownBits {
 
 fn shift_word(x: u64, kind: Shift, count: u64, width: Width) -> u64 {
   require x <= all_ones(width)
-  claim result == shifted(x, kind, count, width) by {
-    cases kind
-    cases width
-  }
+  claim result == shifted(x, kind, count, width)
 
   match kind {
     :left => if count < 64 { (x <<% count) & all_ones(width) } else { 0 }

@@ -21,7 +21,6 @@ pub fn KnownBits.sign_extend(self, width: Width) -> KnownBits {
     if @allows(x) { result.allows(wrapped(signed(x, @width), width)) }
   } by {
     allowed_fits(self, x)
-    prove signed(x, @width) == sign_extended(x, @width)
     extending_keeps_order(@ones, x, @maybe_ones, @width)
     signed_wraps(sign_extended(x, @width), width)
     spec low = u64.wrap(sign_extended(@ones, @width))

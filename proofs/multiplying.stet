@@ -2,7 +2,7 @@
 part of knownbits
 
 proof fn product_wraps(x: u64, y: u64, width: Width) {
-  claim wrapped(x * y, width) == (x *% y) & all_ones(width) by { cases width }
+  claim wrapped(x * y, width) == (x *% y) & all_ones(width)
 }
 
 proof fn product_splits(x_ones: u64, x: u64, y_ones: u64, y: u64) {

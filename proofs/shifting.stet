@@ -14,32 +14,26 @@ spec fn lands_on(x: u64, kind: Shift, count: Int, width: Width, index: Int) -> B
 proof fn mask_keeps_low_bits(x: u64, width: Width, index: Int) {
   require 0 <= index < 64
 
-  claim has_bit(x & all_ones(width), index) == (index < width and has_bit(x, index)) by {
-    cases index
-  }
+  claim has_bit(x & all_ones(width), index) == (index < width and has_bit(x, index))
 }
 
 proof fn word_bit_moves(x: u64, count: Int, index: Int) {
   require 0 <= count < 64, 0 <= index < 64
 
-  claim has_bit(x <<% count, index) == has_bit(x, index - count) by { cases index }
-  claim has_bit(x >> count, index) == has_bit(x, index + count) by { cases index }
+  claim has_bit(x <<% count, index) == has_bit(x, index - count)
+  claim has_bit(x >> count, index) == has_bit(x, index + count)
 }
 
 proof fn signed_bit_moves(n: Int, count: Int, index: Int) {
   require Int.min_value() <= n <= Int.max_value(), 0 <= count < 64, 0 <= index < 64
 
-  claim has_bit(u64.wrap(n >> count), index) == has_bit(u64.wrap(n), min(index + count, 63)) by {
-    cases index
-  }
+  claim has_bit(u64.wrap(n >> count), index) == has_bit(u64.wrap(n), min(index + count, 63))
 }
 
 proof fn sign_fills_high_bits(x: u64, width: Width, index: Int) {
   require 0 <= index < 64
 
-  claim has_bit(u64.wrap(sign_extended(x, width)), index) == has_bit(x, min(index, width - 1)) by {
-    cases width
-  }
+  claim has_bit(u64.wrap(sign_extended(x, width)), index) == has_bit(x, min(index, width - 1))
 }
 
 proof fn bit_moves(x: u64, kind: Shift, count: u64, width: Width, index: Int) {
@@ -54,10 +48,7 @@ proof fn bit_moves(x: u64, kind: Shift, count: u64, width: Width, index: Int) {
       mask_keeps_low_bits(x <<% count, width, index)
       word_bit_moves(x, Int(count), index)
     }
-    :right_unsigned => {
-      high_bits_are_zero(x, width)
-      if count < 64 { word_bit_moves(x, Int(count), index) }
-    }
+    :right_unsigned => { high_bits_are_zero(x, width) }
     :right_signed => {
       spec places = Int(min(count, 63))
       mask_keeps_low_bits(u64.wrap(sign_extended(x, width) >> places), width, index)
@@ -65,12 +56,6 @@ proof fn bit_moves(x: u64, kind: Shift, count: u64, width: Width, index: Int) {
       sign_fills_high_bits(x, width, min(index + places, 63))
     }
   }
-}
-
-proof fn is_subset_by_bits(x: u64, y: u64) {
-  claim (x & ~y == 0) == every i in 0..64 {
-    if has_bit(x, i) { has_bit(y, i) }
-  } by bits
 }
 
 proof fn high_bits_are_zero(x: u64, width: Width) {
@@ -88,16 +73,12 @@ proof fn shifts_keep_order(x: u64, y: u64, kind: Shift, count: u64, width: Width
   spec more = shifted(y, kind, count, width)
   claim less & ~more == 0
 
-  is_subset_by_bits(x, y)
   prove fits(x, width)
   prove every i in 0..64 {
     if has_bit(less, i) { has_bit(more, i) }
   } by {
-    bit_moves(x, kind, count, width, i)
     bit_moves(y, kind, count, width, i)
   }
-
-  is_subset_by_bits(less, more)
 }
 
 proof fn shifts_add_up(x: u64, kind: Shift, first: u64, second: u64, width: Width) {
@@ -108,18 +89,12 @@ proof fn shifts_add_up(x: u64, kind: Shift, first: u64, second: u64, width: Widt
   spec together = shifted(x, kind, first + second, width)
   claim twice == together
 
-  high_bits_are_zero(x, width)
-  prove every i in 0..64 { has_bit(once, i) == lands_on(x, kind, first, width, i) } by {
-    bit_moves(x, kind, first, width, i)
-  }
+  prove every i in 0..64 { has_bit(once, i) == lands_on(x, kind, first, width, i) }
 
   prove every i in 0..64 { has_bit(twice, i) == has_bit(together, i) } by {
     bit_moves(once, kind, second, width, i)
     bit_moves(x, kind, first + second, width, i)
   }
-
-  is_subset_by_bits(twice, together)
-  is_subset_by_bits(together, twice)
 }
 
 // Taking one more bit of the count into account either changes nothing, or shifts by that bit.
@@ -137,6 +112,8 @@ proof fn one_stage(x: u64, kind: Shift, count: u64, rest: u64, next_rest: u64, w
   if done != count & ~next_rest {
     if step < width {
       prove count & ~next_rest == done + step
+
+      // The new bit of the count is one more shift, after those that are done.
       shifts_add_up(x, kind, done, step, width)
     } else {
       prove count >= done + step

@@ -7,11 +7,11 @@ spec fn between(low: u64, x: u64, high: u64) -> Bool { low & ~x == 0 and x & ~hi
 spec fn agree(x: u64, y: u64, unknowns: u64) -> Bool { (x ^ y) & ~unknowns == 0 }
 
 proof fn sum_wraps(x: u64, y: u64, width: Width) {
-  claim wrapped(x + y, width) == (x +% y) & all_ones(width) by { cases width }
+  claim wrapped(x + y, width) == (x +% y) & all_ones(width)
 }
 
 proof fn difference_wraps(x: u64, y: u64, width: Width) {
-  claim wrapped(x - y, width) == (x -% y) & all_ones(width) by { cases width }
+  claim wrapped(x - y, width) == (x -% y) & all_ones(width)
 }
 
 proof fn carries_are_bounded(a_low: u64, x: u64, a_high: u64, b_low: u64, y: u64, b_high: u64) {
@@ -35,7 +35,7 @@ proof fn borrows_are_bounded(a_low: u64, x: u64, a_high: u64, b_low: u64, y: u64
 }
 
 proof fn signed_wraps(n: Int, width: Width) {
-  claim wrapped(n, width) == u64.wrap(n) & all_ones(width) by { cases width }
+  claim wrapped(n, width) == u64.wrap(n) & all_ones(width)
 }
 
 proof fn extending_keeps_order(low: u64, x: u64, high: u64, width: Width) {
@@ -46,9 +46,7 @@ proof fn extending_keeps_order(low: u64, x: u64, high: u64, width: Width) {
     u64.wrap(sign_extended(x, width)),
     extended_low,
     extended_low ^ u64.wrap(sign_extended(high, width)),
-  ) by {
-    cases width
-  }
+  )
 }
 
 proof fn blurred_allows(width: Width, value: u64, unknowns: u64, x: u64) {
