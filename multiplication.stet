@@ -20,8 +20,8 @@ pub fn KnownBits.multiply(self, other: KnownBits) -> KnownBits {
   total = middle.add_product(KnownBits { ..self, width: 64 }, other.unknowns())
 
   // The steps can overestimate how far a carry gets, so that 8 bits times 8 would seem to need 17.
-  mask = all_ones(@width) & product_mask(@maybe_ones, other.maybe_ones)
-  answer = KnownBits { width: @width, ones: total.ones & mask, maybe_ones: total.maybe_ones & mask }
+  possible = product_mask(@maybe_ones, other.maybe_ones)
+  answer = total.narrowed(@width, possible)
   prove every x: u64, y: u64 {
     if @allows(x) and other.allows(y) { answer.allows(wrapped(x * y, @width)) }
   } by {
@@ -36,10 +36,13 @@ pub fn KnownBits.multiply(self, other: KnownBits) -> KnownBits {
     prove total.allows(second +% (x *% (y & ~other.ones)))
     product_splits(@ones, x, other.ones, y)
 
-    // So it allows the product, which has no bit that the mask clears.
-    prove total.allows(x *% y) and (x *% y) & ~product_mask(@maybe_ones, other.maybe_ones) == 0
+    // So it allows the product.
+    prove total.allows(x *% y)
+
+    // The mask clears no bit that a product can have.
+    prove (x *% y) & ~possible == 0
+    prove answer.allows((x *% y) & all_ones(@width))
     product_wraps(x, y, @width)
-    masking_is_allowed(total, x *% y, product_mask(@maybe_ones, other.maybe_ones), answer)
   }
 
   answer
@@ -93,6 +96,17 @@ fn KnownBits.add_product(self, factor: KnownBits, choices: u64) -> KnownBits {
   }
 
   total
+}
+
+// Cuts a word down to `width` bits, given that it only has bits that are in `possible`.
+fn KnownBits.narrowed(self, width: Width, possible: u64) -> KnownBits {
+  claim result.width == width
+  claim every x: u64 {
+    if @allows(x) and x & ~possible == 0 { result.allows(x & all_ones(width)) }
+  }
+
+  mask = all_ones(width) & possible
+  KnownBits { width, ones: @ones & mask, maybe_ones: @maybe_ones & mask }
 }
 
 // Returns the bits that can be set in a product of two numbers that are at most a and b.

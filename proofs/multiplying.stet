@@ -41,12 +41,3 @@ proof fn parts_are_allowed(known: KnownBits, x: u64) {
   claim known.ones & ~x == 0
   claim x <= known.maybe_ones
 }
-
-proof fn masking_is_allowed(total: KnownBits, x: u64, possible: u64, answer: KnownBits) {
-  spec mask = all_ones(answer.width) & possible
-
-  require total.allows(x), x & ~possible == 0
-  require answer.ones == total.ones & mask, answer.maybe_ones == total.maybe_ones & mask
-
-  claim answer.allows(x & all_ones(answer.width))
-}
