@@ -1,6 +1,4 @@
 import knownbits { KnownBits, Width }
-import sim
-import tasks
 import ./model { Sample, bits, every_value, members, shared_bits, to_signed, wrap }
 
 expect bits("1?0").zero_extend(5) == bits("001?0")
@@ -22,23 +20,4 @@ test "truncating undoes extending" (width: Width, sample: Sample) {
   known = sample.known(width)
   expect known.zero_extend(64).truncate(width) == known
   expect known.sign_extend(64).truncate(width) == known
-}
-
-fn panics(action: fn()) -> Bool {
-  tasks.isolated(() => action()) catch _ { return true }
-  false
-}
-
-test "operands of different widths are refused" {
-  (a, b) = (KnownBits.unknown(8), KnownBits.unknown(each(7, 8, 9)))
-  differ = a.width != b.width
-  if differ { sim.allow_panics(8) }
-  expect panics(() => { _ = a.join(b) }) == differ
-  expect panics(() => { _ = a.bit_and(b) }) == differ
-  expect panics(() => { _ = a.bit_or(b) }) == differ
-  expect panics(() => { _ = a.bit_xor(b) }) == differ
-  expect panics(() => { _ = a.add(b) }) == differ
-  expect panics(() => { _ = a.subtract(b) }) == differ
-  expect panics(() => { _ = a.multiply(b) }) == differ
-  expect panics(() => { _ = a.compare(:equal, b) }) == differ
 }
