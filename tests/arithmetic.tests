@@ -1,5 +1,6 @@
 import knownbits { KnownBits, Width }
-import ./model { Sample, best_answer, bits, every_value, wrap }
+import random
+import ./model { Sample, best_answer, bits, column_sum, every_value, random_value, wrap }
 
 expect bits("0?00").add(bits("0011")) == bits("0?11")
 expect bits("001?").add(bits("0001")) == bits("0???")
@@ -13,6 +14,25 @@ test "sums and differences are the best possible for every narrow operand" {
       expect a.add(b) == best_answer(a, b, (x, y) => wrap(x + y, width))
       expect a.subtract(b) == best_answer(a, b, (x, y) => wrap(x - y, width))
     }
+  }
+}
+
+test "the model of column sums agrees with brute force" {
+  (width, sign) = (each(1..=3), each(1, -1))
+  for a in every_value(width) {
+    for b in every_value(width) {
+      expect column_sum(a, b, sign) == best_answer(a, b, (x, y) => wrap(x + sign * i128(y), width))
+    }
+  }
+}
+
+test "sums and differences are the best possible at every width" {
+  width = each(1..=64)
+  var rng = random.new(u64(width))
+  for _ in 0..200 {
+    (a, b) = (random_value(edit rng, width), random_value(edit rng, width))
+    expect a.add(b) == column_sum(a, b)
+    expect a.subtract(b) == column_sum(a, b, sign: -1)
   }
 }
 

@@ -1,6 +1,7 @@
 // What the tests compare the package with. It treats a KnownBits as a plain list of the integers
 // that it allows, and never calls the package's operations.
 import knownbits { KnownBits, Width }
+import random { Rng }
 
 pub fn bits(digits: Str) -> KnownBits { KnownBits.parse(digits) }
 
@@ -19,6 +20,17 @@ pub fn Sample.integer(self, width: Width) -> u64 { wrap(@number.rotate_left(@tur
 pub fn Sample.known(self, width: Width) -> KnownBits {
   shown = wrap(~@hidden.rotate_right(@turn / 4), width)
   KnownBits.from_masks(width, zeros: shown & ~@integer(width), ones: shown & @integer(width))
+}
+
+// Returns a value with its own mix of digits, which is often lopsided. An even mix would almost
+// never have a long carry chain, or few unknown bits.
+pub fn random_value(edit rng: Rng, width: Width) -> KnownBits {
+  var pool = "01?"
+  for digit in ["0", "1", "?"] { pool += digit.repeat([0, 0, 6, 60][rng.below(4)]) }
+
+  var digits = ""
+  for _ in 0..width { digits.push(pool[rng.below(pool.size)]) }
+  bits(digits)
 }
 
 // Returns every KnownBits of this width. There are 3 to the power of `width`.
@@ -46,6 +58,19 @@ pub fn members(known: KnownBits) -> List<u64> {
   integers
 }
 
+// Returns the values that one bit can have.
+pub fn choices(known: KnownBits, index: Int) -> List<Int> {
+  match known.bit(index) {
+    :zero => [0]
+    :one => [1]
+    :unknown => [0, 1]
+  }
+}
+
+// Returns the least and the greatest integer, which between them give each bit every value that it
+// can have. That's all that matters to an operation which only moves or copies bits.
+pub fn extremes(known: KnownBits) -> List<u64> { [known.ones, known.ones + known.unknowns()] }
+
 // Returns the best possible answer for these integers, which knows each bit that they all share.
 pub fn shared_bits(width: Width, integers: [u64]) -> KnownBits {
   var zeros = u64(0), ones = u64(0)
@@ -66,4 +91,24 @@ pub fn best_answer(a: KnownBits, b: KnownBits, operation: fn(u64, u64) -> u64) -
 // Returns the number that x stands for in two's complement.
 pub fn to_signed(x: u64, width: Width) -> i128 {
   if i128(x) * 2 < modulus(width) { x } else { i128(x) - modulus(width) }
+}
+
+// Returns the best possible answer for a + b, or for a - b if `sign` is -1. It works a column at a
+// time as on paper, and keeps every carry that can happen, so it's quick at any width.
+pub fn column_sum(a: KnownBits, b: KnownBits, sign: Int = 1) -> KnownBits {
+  var carries: List<Int> = [0], zeros = u64(0), ones = u64(0)
+  for index in 0..a.width {
+    var totals = List<Int>()
+    for carry in carries {
+      for x in choices(a, index) {
+        for y in choices(b, index) { totals.push_unique(x + sign * y + carry) }
+      }
+    }
+
+    if totals.all(total => total.floor_mod(2) == 0) { zeros += u64(1) << index }
+    if totals.all(total => total.floor_mod(2) == 1) { ones += u64(1) << index }
+    carries = totals.map(total => total.floor_div(2))
+  }
+
+  KnownBits.from_masks(a.width, zeros, ones)
 }

@@ -1,5 +1,8 @@
 import knownbits { KnownBits, Shift, Width }
-import ./model { Sample, best_answer, bits, every_value, to_signed, wrap }
+import random
+import ./model {
+  Sample, best_answer, bits, every_value, extremes, random_value, shared_bits, to_signed, wrap,
+}
 
 expect bits("00000011").shift(:left, bits("?0")) == bits("0000????")
 expect bits("1?000000").shift(:right_unsigned, bits("1?")) == bits("00???000")
@@ -22,6 +25,45 @@ test "shifts are the best possible for every narrow value and amount" {
       expect a.shift(kind, amount)
         == best_answer(a, amount, (x, n) => slow_shift(x, kind, n, width))
     }
+  }
+}
+
+// Returns the best possible answer for a shift at any width. All oversized counts do the same, so
+// the greatest one stands for them.
+fn best_shift(a: KnownBits, kind: Shift, amount: KnownBits) -> KnownBits {
+  var counts = extremes(amount), results = List<u64>()
+  for count in u64(0)..u64(a.width) {
+    if amount.allows(count) { counts.push(count) }
+  }
+
+  for x in extremes(a) {
+    for count in counts { results.push(slow_shift(x, kind, count, a.width)) }
+  }
+
+  shared_bits(a.width, results)
+}
+
+test "shifts are the best possible at every width" {
+  (width, kind) = (each(1..=64), each(Shift.all))
+  var rng = random.new(u64(width))
+  for _ in 0..20 {
+    a = random_value(edit rng, width)
+
+    // Most wide amounts move every bit out, so a compiler's masked amounts are tried too.
+    low_bits = random_value(edit rng, 1 + rng.below(7))
+    masked = bits("{low_bits}".pad_start(max(width, low_bits.width), '0'))
+    for amount in [low_bits, masked, random_value(edit rng, 1 + rng.below(64))] {
+      expect a.shift(kind, amount) == best_shift(a, kind, amount)
+    }
+  }
+}
+
+test "shifts of 32 and 64 bits are the best possible for every 7-bit amount" {
+  (width, kind) = (each(32, 64), each(Shift.all))
+  var rng = random.new(u64(width))
+  for amount in every_value(7) {
+    a = random_value(edit rng, width)
+    expect a.shift(kind, amount) == best_shift(a, kind, amount)
   }
 }
 
