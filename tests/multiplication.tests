@@ -1,24 +1,76 @@
 import knownbits { KnownBits, Width }
-import ./model { Sample, best_answer, bits, every_value, wrap }
+import random
+import ./model { Sample, best_answer, bits, every_value, random_value, wrap }
 
 expect bits("0111").multiply(bits("0011")) == bits("0101")
 expect bits("????").multiply(bits("0000")) == bits("0000")
 expect bits("??10").multiply(bits("??10")) == bits("?100")
 expect bits("00?1").multiply(bits("0011")) == bits("?0?1")
 
+// Whether `more` knows each bit that `less` does.
+fn knows_at_least(more: KnownBits, less: KnownBits) -> Bool {
+  more.zeros() & less.zeros() == less.zeros() and more.ones & less.ones == less.ones
+}
+
 test "a product of narrow operands allows every real one, and is nearly always the best possible" {
   var best_count = 0
   for a in every_value(4) {
     for b in every_value(4) {
       (product, best) = (a.multiply(b), best_answer(a, b, (x, y) => wrap(x * y, 4)))
-      expect best.zeros() & product.zeros() == product.zeros()
-      expect best.ones & product.ones == product.ones
+      expect knows_at_least(best, product)
       if product == best { best_count += 1 }
     }
   }
 
   // This is out of 6,561 pairs. If it falls, a change has lost precision.
   expect best_count >= 6489
+}
+
+// Returns a value that has up to four unknown bits, so that brute force can try all its integers.
+fn nearly_known(edit rng: random.Rng, width: Width) -> KnownBits {
+  ones = random_value(edit rng, width).ones
+  var hidden = u64(0)
+  for _ in 0..rng.below(5) { hidden |= u64(1) << rng.below(width) }
+  KnownBits.from_masks(width, zeros: wrap(~(ones | hidden), width), ones: ones & ~hidden)
+}
+
+test "a wide product of nearly known operands finds most of the bits that are fixed" {
+  // These are what it finds today, in tenths of a percent. If one falls, precision has been lost.
+  (width, least_share) = each((16, 989), (32, 980), (64, 973))
+  var rng = random.new(u64(width)), found = 0, fixed = 0
+  for _ in 0..1000 {
+    (a, b) = (nearly_known(edit rng, width), nearly_known(edit rng, width))
+    (product, best) = (a.multiply(b), best_answer(a, b, (x, y) => wrap(x *% y, width)))
+    expect knows_at_least(best, product)
+    found += width - product.unknowns().count_ones()
+    fixed += width - best.unknowns().count_ones()
+  }
+
+  expect found * 1000 / fixed >= least_share
+}
+
+test "wide products with many unknown bits lose no more precision than they do today" {
+  // Brute force is out of reach here, so this counts the bits that 1,000 products know.
+  (width, least_found) = each((16, 5384), (32, 8679), (64, 11_805))
+  var rng = random.new(u64(width)), found = 0
+  for _ in 0..1000 {
+    product = random_value(edit rng, width).multiply(random_value(edit rng, width))
+    found += width - product.unknowns().count_ones()
+  }
+
+  expect found >= least_found
+}
+
+// An operand's lowest unknown bit is moved up by the zeros that the other operand ends in.
+test "a product knows the low bits that no unknown bit can reach" {
+  width = each(1..=64)
+  var rng = random.new(u64(width))
+  for _ in 0..200 {
+    (a, b) = (random_value(edit rng, width), random_value(edit rng, width))
+    reach_of_a = a.unknowns().trailing_zeros() + b.unsigned_max().trailing_zeros()
+    reach_of_b = b.unknowns().trailing_zeros() + a.unsigned_max().trailing_zeros()
+    expect a.multiply(b).unknowns().trailing_zeros() >= min(min(reach_of_a, reach_of_b), width)
+  }
 }
 
 test "a product allows the real one at any width" (width: Width, p: Sample, q: Sample) {
