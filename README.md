@@ -54,14 +54,17 @@ width, so -1 in 8 bits is 255.
 
 ## What's proved
 
-These hold for every width and every operand. The claims are beside the code, and in proved.stet.
+These hold for every width and every operand. The claims are beside the code, and in precision.stet
+and proved.stet.
 
 - Run logic, arithmetic, a shift or a change of width on any integers that the operands allow, and the
   computed value allows the result.
 - A comparison answers `:yes` exactly when it's true of every allowed pair, and `:no` exactly when it's
   true of none.
 - Fully known operands give a fully known answer to each of those operations.
-- Not, and, or and xor lose nothing: each integer that the answer allows is a real result.
+- Not, and, or, xor, `zero_extend` and `truncate` lose nothing: each integer that the answer allows is a
+  real result.
+- Sums, differences and `sign_extend` know every bit that's the same in all results.
 - A join allows all that either side does, and knows just the bits that they agree on. Order and grouping
   don't matter.
 - `unknown`, `constant` and `from_masks` hold exactly the bits that they're given, and the last two fail
@@ -70,7 +73,6 @@ These hold for every width and every operand. The claims are beside the code, an
 
 ## What's only tested
 
-- Sums, differences, shifts and `sign_extend` know every bit that's the same in all results. That's tested
-  against brute force, on every operand of up to 4 bits, with amounts of up to 3.
+- Shifts know every bit that's the same in all results. That's tested against a model at every width.
 - Products do too for 98.9% of pairs of 4-bit operands.
 - Reading and writing text, and which failure is reported.

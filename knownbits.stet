@@ -9,6 +9,7 @@ must not panic
 must terminate
 
 part notation, join, logic, arithmetic, bounds, comparisons, shifts, multiplication, widths
+part precision
 part proofs/wrapping, proofs/shifting, proofs/multiplying
 
 pub type Width = Int where 1 <= it <= 64

@@ -54,3 +54,26 @@ proof fn blurred_allows(width: Width, value: u64, unknowns: u64, x: u64) {
 
   claim blurred(width, value, unknowns).allows(x & all_ones(width))
 }
+
+proof fn blurred_bit(width: Width, value: u64, unknowns: u64, x: u64, index: Int) {
+  require blurred(width, value, unknowns).allows(x), 0 <= index < width
+
+  claim has_bit(x, index) == has_bit(value, index) or has_bit(unknowns, index)
+}
+
+// Changing one bit of an operand leaves the carry into that place alone, so it flips that bit.
+proof fn setting_flips_the_sum(x: u64, y: u64, index: Int) {
+  require 0 <= index < 64
+
+  spec place = u64(1) << index
+  claim has_bit(x, index) or has_bit((x | place) +% y, index) != has_bit(x +% y, index) by bits
+  claim has_bit(y, index) or has_bit(x +% (y | place), index) != has_bit(x +% y, index) by bits
+}
+
+proof fn changing_flips_the_difference(x: u64, y: u64, index: Int) {
+  require 0 <= index < 64
+
+  spec place = u64(1) << index
+  claim has_bit(x, index) or has_bit((x | place) -% y, index) != has_bit(x -% y, index) by bits
+  claim not has_bit(y, index) or has_bit(x -% (y & ~place), index) != has_bit(x -% y, index) by bits
+}

@@ -1,0 +1,94 @@
+// Laws which say that an operation knows every bit that's the same in all of its results.
+//
+// Each takes any integer z that the answer allows and any one bit of it, and finds a real result
+// that has the same bit. So a bit is only unknown if it's zero in one result and one in another.
+part of knownbits
+
+pub proof fn add_is_precise(a: KnownBits, b: KnownBits, z: u64, index: Int) {
+  require a.width == b.width, a.add(b).allows(z), 0 <= index < a.width
+
+  claim any x: u64, y: u64 {
+    a.allows(x) and b.allows(y) and has_bit(wrapped(x + y, a.width), index) == has_bit(z, index)
+  }
+
+  // If the least sum has the wrong bit, setting an operand's own bit flips it. If both of those are
+  // known, the carry isn't, and the greatest sum has the other one.
+  spec place = u64(1) << index
+  spec (least, greatest) = (a.ones +% b.ones, a.maybe_ones +% b.maybe_ones)
+  spec (x, y) = if has_bit(least, index) == has_bit(z, index) {
+    (a.ones, b.ones)
+  } else if has_bit(a.unknowns(), index) {
+    (a.ones | place, b.ones)
+  } else if has_bit(b.unknowns(), index) {
+    (a.ones, b.ones | place)
+  } else {
+    (a.maybe_ones, b.maybe_ones)
+  }
+
+  setting_flips_the_sum(a.ones, b.ones, index)
+  blurred_bit(a.width, least, (least ^ greatest) | a.unknowns() | b.unknowns(), z, index)
+  prove a.allows(x) and b.allows(y)
+  prove has_bit(x +% y, index) == has_bit(z, index)
+  sum_wraps(x, y, a.width)
+  mask_keeps_low_bits(x +% y, a.width, index)
+}
+
+pub proof fn subtract_is_precise(a: KnownBits, b: KnownBits, z: u64, index: Int) {
+  require a.width == b.width, a.subtract(b).allows(z), 0 <= index < a.width
+
+  claim any x: u64, y: u64 {
+    a.allows(x) and b.allows(y) and has_bit(wrapped(x - y, a.width), index) == has_bit(z, index)
+  }
+
+  // This is the same choice, starting from the least difference.
+  spec place = u64(1) << index
+  spec (least, greatest) = (a.ones -% b.maybe_ones, a.maybe_ones -% b.ones)
+  spec (x, y) = if has_bit(least, index) == has_bit(z, index) {
+    (a.ones, b.maybe_ones)
+  } else if has_bit(a.unknowns(), index) {
+    (a.ones | place, b.maybe_ones)
+  } else if has_bit(b.unknowns(), index) {
+    (a.ones, b.maybe_ones & ~place)
+  } else {
+    (a.maybe_ones, b.ones)
+  }
+
+  changing_flips_the_difference(a.ones, b.maybe_ones, index)
+  blurred_bit(a.width, least, (least ^ greatest) | a.unknowns() | b.unknowns(), z, index)
+  prove a.allows(x) and b.allows(y)
+  prove has_bit(x -% y, index) == has_bit(z, index)
+  difference_wraps(x, y, a.width)
+  mask_keeps_low_bits(x -% y, a.width, index)
+}
+
+pub proof fn sign_extend_is_precise(a: KnownBits, width: Width, z: u64, index: Int) {
+  require width >= a.width, a.sign_extend(width).allows(z), 0 <= index < width
+
+  claim any x: u64 {
+    a.allows(x) and has_bit(wrapped(signed(x, a.width), width), index) == has_bit(z, index)
+  }
+
+  spec x = if has_bit(z, index) { a.maybe_ones } else { a.ones }
+  prove a.allows(x)
+  allowed_fits(a, x)
+  spec low = u64.wrap(sign_extended(a.ones, a.width))
+  spec high = u64.wrap(sign_extended(a.maybe_ones, a.width))
+  blurred_bit(width, low, low ^ high, z, index)
+  sign_fills_high_bits(a.ones, a.width, index)
+  sign_fills_high_bits(a.maybe_ones, a.width, index)
+  prove if has_bit(low, index) { has_bit(high, index) }
+  prove has_bit(u64.wrap(sign_extended(x, a.width)), index) == has_bit(z, index)
+  signed_wraps(sign_extended(x, a.width), width)
+  mask_keeps_low_bits(u64.wrap(sign_extended(x, a.width)), width, index)
+}
+
+// Truncating does better, since all of z is a real result.
+pub proof fn truncate_is_exact(a: KnownBits, width: Width, z: u64) {
+  require width <= a.width, a.truncate(width).allows(z)
+
+  claim any x: u64 { a.allows(x) and wrapped(x, width) == z }
+
+  spec x = z | a.ones
+  sum_wraps(x, 0, width)
+  prove a.allows(x) and x & all_ones(width) == z
+}
