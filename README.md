@@ -64,7 +64,7 @@ and proved.stet.
 - Fully known operands give a fully known answer to each of those operations.
 - Not, and, or, xor, `zero_extend` and `truncate` lose nothing: each integer that the answer allows is a
   real result.
-- Sums, differences and `sign_extend` know every bit that's the same in all results.
+- Sums, differences, shifts and `sign_extend` know every bit that's the same in all results.
 - A join allows all that either side does, and knows just the bits that they agree on. Order and grouping
   don't matter.
 - `unknown`, `constant` and `from_masks` hold exactly the bits that they're given, and the last two fail
@@ -73,6 +73,5 @@ and proved.stet.
 
 ## What's only tested
 
-- Shifts know every bit that's the same in all results. That's tested against a model at every width.
-- Products do too for 98.9% of pairs of 4-bit operands.
+- Products know every bit that's the same in all results for 98.9% of pairs of 4-bit operands.
 - Reading and writing text, and which failure is reported.

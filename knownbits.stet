@@ -10,7 +10,7 @@ must terminate
 
 part notation, join, logic, arithmetic, bounds, comparisons, shifts, multiplication, widths
 part precision
-part proofs/wrapping, proofs/shifting, proofs/multiplying
+part proofs/wrapping, proofs/shifting, proofs/shift_precision, proofs/multiplying
 
 pub type Width = Int where 1 <= it <= 64
 

@@ -10,11 +10,25 @@ pub fn KnownBits.shift(self, kind: Shift, amount: KnownBits) -> KnownBits {
     if @allows(x) and amount.allows(count) { result.allows(shifted(x, kind, count, @width)) }
   }
 
+  // A bit is only unknown if it's zero in one real result and one in another.
+  claim every z: u64, index: Int {
+    if result.allows(z) and 0 <= index < @width {
+      any x: u64, count: u64 {
+        @allows(x)
+          and amount.allows(count)
+          and has_bit(shifted(x, kind, count, @width), index) == has_bit(z, index)
+      }
+    }
+  } by {
+    real_bit_is_found(result, self, kind, amount, z, index)
+  }
+
   claim if amount.unknowns() == 0 { result == @shift_by(kind, amount.ones) }
 
   // This works like a barrel shifter: each unknown bit of the amount is a further shift that may or
   // may not happen. So it takes at most seven steps, however many amounts are possible.
   var answer = @shift_by(kind, amount.ones), rest = amount.unknowns()
+  proof first_bits_are_real(self, kind, amount)
   while rest != 0 {
     decreases rest
     invariant answer.width == @width, rest & ~amount.unknowns() == 0
@@ -23,6 +37,8 @@ pub fn KnownBits.shift(self, kind: Shift, amount: KnownBits) -> KnownBits {
         answer.allows(shifted(x, kind, count & ~rest, @width))
       }
     }
+
+    invariant has_real_bits(answer, self, kind, amount, rest)
 
     step = lowest_one(rest)
     next = answer.join(answer.shift_by(kind, step))
@@ -38,6 +54,7 @@ pub fn KnownBits.shift(self, kind: Shift, amount: KnownBits) -> KnownBits {
       one_stage(x, kind, count, rest, next_rest, @width)
     }
 
+    proof stage_keeps_bits_real(answer, self, kind, amount, rest, next_rest)
     answer = next
     rest = next_rest
   }
@@ -59,6 +76,10 @@ pub fn KnownBits.shift_by(self, kind: Shift, count: u64) -> KnownBits {
   }
 
   claim if @unknowns() == 0 { result.unknowns() == 0 }
+
+  // The answer's least and greatest integers are real results, so no fixed bit is left unknown.
+  claim result.ones == shifted(@ones, kind, count, @width)
+  claim result.unsigned_max() == shifted(@unsigned_max(), kind, count, @width)
 
   proof allowed_fits(self, @ones)
   KnownBits {
