@@ -69,9 +69,12 @@ and proved.stet.
   don't matter.
 - `unknown`, `constant` and `from_masks` hold exactly the bits that they're given, and the last two fail
   only on bad bits. The four bounds are the least and greatest allowed integers.
+- `parse` accepts exactly the texts of 1 to 64 digits, and holds just the bits that they spell, highest
+  first. Its failure names the first bad digit, or else the number of digits. `"{a}"` spells a's bits in the
+  same way, and each undoes the other.
 - Every call ends, and none panics apart from the caller's bugs above, which are checked at run time.
 
 ## What's only tested
 
 - Products know every bit that's the same in all results for 98.9% of pairs of 4-bit operands.
-- Reading and writing text, and which failure is reported.
+- Which failure `constant` and `from_masks` report.

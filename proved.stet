@@ -1,5 +1,5 @@
 // Laws that take several calls to state. Each operation's own claims are beside its code.
-import ./knownbits { Comparison, KnownBits, Shift, Width, complement }
+import ./knownbits { Comparison, KnownBits, Shift, Width, complement, digit_for }
 
 pub proof fn joins_ignore_order_and_grouping(a: KnownBits, b: KnownBits, c: KnownBits) {
   require a.width == b.width, b.width == c.width
@@ -87,4 +87,39 @@ pub proof fn known_resizes_are_known(a: KnownBits, width: Width) {
   claim if width >= a.width { a.zero_extend(width).unknowns() == 0 }
   claim if width >= a.width { a.sign_extend(width).unknowns() == 0 }
   claim if width <= a.width { a.truncate(width).unknowns() == 0 }
+}
+
+// Reading and writing text undo each other.
+
+pub proof fn text_reads_back(a: KnownBits) {
+  claim KnownBits.parse("{a}") == a
+
+  if KnownBits.parse("{a}") returns b {
+    prove every index in 0..a.width { a.bit(index) == b.bit(index) } by {
+      spec at = a.width - 1 - index
+      prove "{a}"[at] == digit_for(a.bit(index)) and "{a}"[at] == digit_for(b.bit(index))
+    }
+
+    same_bits_are_equal(a, b)
+  }
+}
+
+proof fn same_bits_are_equal(a: KnownBits, b: KnownBits) {
+  require a.width == b.width, every index in 0..a.width { a.bit(index) == b.bit(index) }
+
+  claim a == b
+
+  prove every index in 0..64 { has_bit(a.ones, index) == has_bit(b.ones, index) } by {
+    if index < a.width { prove a.bit(index) == b.bit(index) }
+  }
+
+  prove every index in 0..64 { has_bit(a.zeros(), index) == has_bit(b.zeros(), index) } by {
+    if index < a.width { prove a.bit(index) == b.bit(index) }
+  }
+
+  prove a.ones == b.ones and a.zeros() == b.zeros()
+}
+
+pub proof fn parsing_keeps_every_digit(digits: Str) {
+  claim if KnownBits.parse(digits) returns a { "{a}" == digits }
 }

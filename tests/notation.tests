@@ -19,3 +19,14 @@ test "text that isn't 1 to 64 digits is refused" {
   expect KnownBits.parse("10x1") fails :bad_digit(2)
   expect KnownBits.parse("1é") fails :bad_digit(1)
 }
+
+test "every other character is refused, and the first one's place is reported" {
+  character = Char(u8(each(0..256)))
+  text = "1{character}0{character}"
+  if character is '0' | '1' | '?' {
+    expect "{KnownBits.parse(text)}" == text
+  } else {
+    expect KnownBits.parse(text) fails :bad_digit(1)
+    expect KnownBits.parse("0".repeat(70) + text) fails :bad_digit(71)
+  }
+}
