@@ -68,7 +68,10 @@ and proved.stet.
 - A join allows all that either side does, and knows just the bits that they agree on. Order and grouping
   don't matter.
 - `unknown`, `constant` and `from_masks` hold exactly the bits that they're given, and the last two fail
-  only on bad bits. The four bounds are the least and greatest allowed integers.
+  only on bad bits. A bit outside the width is reported before a contradiction.
+- A value allows just the integers that fit its width and agree with each known bit. Two values are `==`
+  exactly when they have the same width and allow the same integers.
+- The four bounds are the least and greatest allowed integers.
 - `parse` accepts exactly the texts of 1 to 64 digits, and holds just the bits that they spell, highest
   first. Its failure names the first bad digit, or else the number of digits. `"{a}"` spells a's bits in the
   same way, and each undoes the other.
@@ -77,4 +80,3 @@ and proved.stet.
 ## What's only tested
 
 - Products know every bit that's the same in all results for 98.9% of pairs of 4-bit operands.
-- Which failure `constant` and `from_masks` report.

@@ -52,6 +52,7 @@ pub fn KnownBits.unknown(width: Width) -> KnownBits {
 pub fn KnownBits.constant(width: Width, value: u64) -> KnownBits fails InvalidBits {
   claim succeeds == fits(value, width)
   claim if succeeds { result.width == width and result.value() == value }
+  claim if fails { fails :outside_width }
 
   KnownBits.from_masks(width, zeros: all_ones(width) & ~value, ones: value)
 }
@@ -63,6 +64,9 @@ pub fn KnownBits.from_masks(width: Width, zeros: u64 = 0, ones: u64 = 0) -> Know
   claim if succeeds {
     result.width == width and result.zeros() == zeros and result.ones == ones
   }
+
+  claim (fails :outside_width) == not (fits(zeros, width) and fits(ones, width))
+  claim if fails { fails :outside_width or fails :contradictory }
 
   if (zeros | ones) > all_ones(width) { fail :outside_width }
   if zeros & ones != 0 { fail :contradictory }

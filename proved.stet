@@ -1,5 +1,21 @@
 // Laws that take several calls to state. Each operation's own claims are beside its code.
-import ./knownbits { Comparison, KnownBits, Shift, Width, complement, digit_for }
+import ./knownbits { Comparison, KnownBits, Shift, Width, complement, digit_for, fits }
+
+// Nearly every claim is worded with `allows` or ==, so these two say what those mean.
+
+pub proof fn allows_follows_the_bits(a: KnownBits, x: u64) {
+  claim a.allows(x)
+    == (fits(x, a.width) and every index in 0..a.width {
+      if has_bit(x, index) { a.bit(index) != :zero } else { a.bit(index) != :one }
+    })
+}
+
+pub proof fn equal_values_allow_the_same(a: KnownBits, b: KnownBits) {
+  claim (a == b) == (a.width == b.width and every x: u64 { a.allows(x) == b.allows(x) })
+
+  prove a.allows(a.ones) and a.allows(a.unsigned_max())
+  prove b.allows(b.ones) and b.allows(b.unsigned_max())
+}
 
 pub proof fn joins_ignore_order_and_grouping(a: KnownBits, b: KnownBits, c: KnownBits) {
   require a.width == b.width, b.width == c.width

@@ -1,4 +1,4 @@
-import knownbits { KnownBits }
+import knownbits { InvalidBits, KnownBits }
 
 test "masks say which bits are zero, one and unknown" {
   bits = KnownBits.from_masks(4, zeros: 0b0100, ones: 0b0001)
@@ -15,6 +15,13 @@ test "bits that contradict each other or lie outside the width are refused" {
   expect KnownBits.from_masks(8, zeros: 0x100) fails :outside_width
   expect KnownBits.from_masks(8, ones: 0x100) fails :outside_width
   expect KnownBits.constant(8, 256) fails :outside_width
+}
+
+test "each refusal says what was wrong" {
+  expect "{InvalidBits.outside_width}" == "a known bit lies outside the width"
+  expect "{InvalidBits.contradictory}" == "a bit is given as both zero and one"
+  expect "{InvalidBits.digit_count(65)}" == "expected 1 to 64 digits, but found 65"
+  expect "{InvalidBits.bad_digit(2)}" == "expected 0, 1 or ? at byte 2"
 }
 
 test "the narrowest and the widest integers can be known or unknown" {
