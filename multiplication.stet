@@ -41,7 +41,6 @@ pub fn KnownBits.multiply(self, other: KnownBits) -> KnownBits {
 
     // The mask clears no bit that a product can have.
     prove (x *% y) & ~possible == 0
-    prove answer.allows((x *% y) & all_ones(@width))
     product_wraps(x, y, @width)
   }
 

@@ -43,9 +43,6 @@ pub KnownBits is Shown {
 
     var digits = ""
     for index in reverse 0..@width {
-      invariant digits.size == @width - index
-      invariant every at in 0..digits.size { digits[at] == digit_for(@bit(@width - 1 - at)) }
-
       digits.push(match @bit(index) {
         :zero => '0'
         :one => '1'

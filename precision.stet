@@ -29,8 +29,6 @@ pub proof fn add_is_precise(a: KnownBits, b: KnownBits, z: u64, index: Int) {
   blurred_bit(a.width, least, (least ^ greatest) | a.unknowns() | b.unknowns(), z, index)
   prove a.allows(x) and b.allows(y)
   prove has_bit(x +% y, index) == has_bit(z, index)
-  sum_wraps(x, y, a.width)
-  mask_keeps_low_bits(x +% y, a.width, index)
 }
 
 pub proof fn subtract_is_precise(a: KnownBits, b: KnownBits, z: u64, index: Int) {
@@ -56,9 +54,10 @@ pub proof fn subtract_is_precise(a: KnownBits, b: KnownBits, z: u64, index: Int)
   changing_flips_the_difference(a.ones, b.maybe_ones, index)
   blurred_bit(a.width, least, (least ^ greatest) | a.unknowns() | b.unknowns(), z, index)
   prove a.allows(x) and b.allows(y)
+
+  // These operands give z's bit, which wrapping at the width leaves alone.
   prove has_bit(x -% y, index) == has_bit(z, index)
   difference_wraps(x, y, a.width)
-  mask_keeps_low_bits(x -% y, a.width, index)
 }
 
 pub proof fn sign_extend_is_precise(a: KnownBits, width: Width, z: u64, index: Int) {
@@ -68,8 +67,8 @@ pub proof fn sign_extend_is_precise(a: KnownBits, width: Width, z: u64, index: I
     a.allows(x) and has_bit(wrapped(signed(x, a.width), width), index) == has_bit(z, index)
   }
 
+  // A one comes from the greatest integer, and a zero from the least.
   spec x = if has_bit(z, index) { a.maybe_ones } else { a.ones }
-  prove a.allows(x)
   allowed_fits(a, x)
   spec low = u64.wrap(sign_extended(a.ones, a.width))
   spec high = u64.wrap(sign_extended(a.maybe_ones, a.width))
@@ -77,8 +76,12 @@ pub proof fn sign_extend_is_precise(a: KnownBits, width: Width, z: u64, index: I
   sign_fills_high_bits(a.ones, a.width, index)
   sign_fills_high_bits(a.maybe_ones, a.width, index)
   prove if has_bit(low, index) { has_bit(high, index) }
+
+  // So x gives z's bit when it's extended to a whole word,
   prove has_bit(u64.wrap(sign_extended(x, a.width)), index) == has_bit(z, index)
   signed_wraps(sign_extended(x, a.width), width)
+
+  // and cutting that down to the width leaves the bit alone.
   mask_keeps_low_bits(u64.wrap(sign_extended(x, a.width)), width, index)
 }
 

@@ -1,5 +1,5 @@
 // Laws that take several calls to state. Each operation's own claims are beside its code.
-import ./knownbits { Comparison, KnownBits, Shift, Width, complement, digit_for, fits }
+import ./knownbits { Comparison, KnownBits, Shift, Width, complement, fits }
 
 // Nearly every claim is worded with `allows` or ==, so these two say what those mean.
 
@@ -110,14 +110,7 @@ pub proof fn known_resizes_are_known(a: KnownBits, width: Width) {
 pub proof fn text_reads_back(a: KnownBits) {
   claim KnownBits.parse("{a}") == a
 
-  if KnownBits.parse("{a}") returns b {
-    prove every index in 0..a.width { a.bit(index) == b.bit(index) } by {
-      spec at = a.width - 1 - index
-      prove "{a}"[at] == digit_for(a.bit(index)) and "{a}"[at] == digit_for(b.bit(index))
-    }
-
-    same_bits_are_equal(a, b)
-  }
+  if KnownBits.parse("{a}") returns b { same_bits_are_equal(a, b) }
 }
 
 proof fn same_bits_are_equal(a: KnownBits, b: KnownBits) {

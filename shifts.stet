@@ -32,12 +32,15 @@ pub fn KnownBits.shift(self, kind: Shift, amount: KnownBits) -> KnownBits {
   while rest != 0 {
     decreases rest
     invariant answer.width == @width, rest & ~amount.unknowns() == 0
+
+    // The answer covers every count, leaving out the bits that are still to do,
     invariant every x: u64, count: u64 {
       if @allows(x) and amount.allows(count) {
         answer.allows(shifted(x, kind, count & ~rest, @width))
       }
     }
 
+    // and each value that it gives a bit comes from one of those counts.
     invariant has_real_bits(answer, self, kind, amount, rest)
 
     step = lowest_one(rest)
@@ -81,7 +84,6 @@ pub fn KnownBits.shift_by(self, kind: Shift, count: u64) -> KnownBits {
   claim result.ones == shifted(@ones, kind, count, @width)
   claim result.unsigned_max() == shifted(@unsigned_max(), kind, count, @width)
 
-  proof allowed_fits(self, @ones)
   KnownBits {
     width: @width,
     ones: shift_word(@ones, kind, count, @width),

@@ -42,12 +42,6 @@ spec fn is_stage(amount: KnownBits, rest: u64, step: u64, next_rest: u64) -> Boo
   rest & ~amount.unknowns() == 0 and step & ~rest == 0 and next_rest & ~(rest ^ step) == 0
 }
 
-proof fn name_the_count(job: Shifting, rest: u64, count: u64, index: Int, is_one: Bool) {
-  require count_lands(job, rest, count, index, is_one)
-
-  claim can_land(job, rest, index, is_one)
-}
-
 proof fn first_shift_is_blend(job: Shifting) {
   require fits(job.x, job.width)
 
@@ -57,14 +51,12 @@ proof fn first_shift_is_blend(job: Shifting) {
 
   prove every index in 0..job.width { can_land(job, rest, index, has_bit(word, index)) } by {
     bit_moves(job.x, job.kind, job.amount.ones, job.width, index)
-    name_the_count(job, rest, job.amount.ones, index, has_bit(word, index))
   }
 }
 
 proof fn first_bits_are_real(a: KnownBits, kind: Shift, amount: KnownBits) {
   claim has_real_bits(a.shift_by(kind, amount.ones), a, kind, amount, amount.unknowns())
 
-  allowed_fits(a, a.ones)
   first_shift_is_blend(shifting(a, a.ones, kind, amount))
   first_shift_is_blend(shifting(a, a.maybe_ones, kind, amount))
 }
@@ -88,12 +80,6 @@ proof fn bit_can_land(job: Shifting, word: u64, index: Int, rest: u64, step: u64
 
   // A bit that stays where it is keeps its count.
   prove can_land(job, rest, index, kept)
-  prove every count: u64 {
-    if count_lands(job, rest, count, index, kept) { can_land(job, next_rest, index, kept) }
-  } by {
-    step_is_allowed(job.amount, count, rest, step, next_rest)
-    name_the_count(job, next_rest, count, index, kept)
-  }
 
   // One that moves takes its source's count, plus the step. If it has no source, any count will do.
   spec source = if job.kind == :left {
@@ -111,14 +97,7 @@ proof fn bit_can_land(job: Shifting, word: u64, index: Int, rest: u64, step: u64
     step_is_allowed(job.amount, count, rest, step, next_rest)
     high_bits_are_zero(job.x, job.width)
     high_bits_are_zero(word, job.width)
-    prove lands_on(job.x, job.kind, count + step, job.width, index) == moved by { cases job.kind }
-    name_the_count(job, next_rest, count | step, index, moved)
   }
-}
-
-proof fn bits_combine(x: u64, y: u64, index: Int) {
-  claim has_bit(x & y, index) == (has_bit(x, index) and has_bit(y, index))
-  claim has_bit(x | y, index) == (has_bit(x, index) or has_bit(y, index))
 }
 
 proof fn stage_keeps_blend(job: Shifting, word: u64, rest: u64, step: u64, next_rest: u64) {
@@ -134,7 +113,6 @@ proof fn stage_keeps_blend(job: Shifting, word: u64, rest: u64, step: u64, next_
       and can_land(job, next_rest, index, has_bit(word | moved, index))
   } by {
     bit_moves(word, job.kind, step, job.width, index)
-    bits_combine(word, moved, index)
     bit_can_land(job, word, index, rest, step, next_rest)
   }
 }
@@ -155,7 +133,6 @@ proof fn stage_keeps_bits_real(
   claim has_real_bits(answer.join(answer.shift_by(kind, step)), a, kind, amount, next_rest)
 
   allowed_fits(a, a.ones)
-  allowed_fits(answer, answer.ones)
   stage_keeps_blend(shifting(a, a.ones, kind, amount), answer.ones, rest, step, next_rest)
   spec greatest = shifting(a, a.maybe_ones, kind, amount)
   stage_keeps_blend(greatest, answer.maybe_ones, rest, step, next_rest)
@@ -180,9 +157,7 @@ proof fn real_bit_is_found(
 
   // A one comes from the greatest integer, and a zero from the least.
   spec x = if is_one { a.maybe_ones } else { a.ones }
-  prove a.allows(x)
   allowed_fits(a, x)
-  prove is_one == has_bit(if is_one { answer.maybe_ones } else { answer.ones }, index)
   prove can_land(shifting(a, x, kind, amount), 0, index, is_one)
   prove every count: u64 {
     has_bit(shifted(x, kind, count, a.width), index) == lands_on(x, kind, count, a.width, index)
