@@ -13,5 +13,9 @@
    integers.
 4. Bitwise operations on independent inputs never call a bit unknown when it's fixed.
 5. A join keeps just what both alternatives agree on, in whatever order or grouping I join them.
-6. A value holds exactly the bits that I said were known. Bits that contradict each other or lie outside
-   the width are refused, and so are operands of different widths.
+6. A value holds exactly the bits that I said were known, whether I gave them as masks or as text, and its
+   text shows exactly those. Bits that contradict each other or lie outside the width are refused, and so
+   are operands of different widths, extending to fewer bits, truncating to more, and a bit index outside
+   the width.
+7. A sum, a difference, a shift or a change of width on independent inputs never calls a bit unknown when
+   it's fixed, however wide the integers are.

@@ -75,8 +75,25 @@ and proved.stet.
 - `parse` accepts exactly the texts of 1 to 64 digits, and holds just the bits that they spell, highest
   first. Its failure names the first bad digit, or else the number of digits. `"{a}"` spells a's bits in the
   same way, and each undoes the other.
-- Every call ends, and none panics apart from the caller's bugs above, which are checked at run time.
+- Every call ends, and none panics apart from the caller's bugs above.
+
+Each proof is about one call. A chain of calls never rules out a result either, but it may leave a fixed
+bit unknown, since each operation takes its operands to be independent.
+
+## What's checked at run time
+
+The caller's bugs above are caught by a check on every call. That they do panic is only tested: on every
+pair of widths, and on indexes and widths at and beyond each end of their range.
 
 ## What's only tested
 
-- Products know every bit that's the same in all results for 98.9% of pairs of 4-bit operands.
+- How precise a product of partly known operands is:
+  - It's the best possible for 98.9% of all pairs of 4-bit operands.
+  - On samples of 16, 32 and 64 bits with up to four unknown bits in each operand, it finds at least 97% of
+    the fixed bits. With more unknown bits the best answer isn't worked out, and a test just checks that it
+    knows as many bits as it does today.
+  - It knows the low bits that no unknown bit can reach, and multiplying by a power of two is as precise as
+    shifting. Both are tried on samples of 1 to 64 bits.
+- The claims' own definitions of wrapping, signs, shifts and comparisons. The tests compare the operations
+  with separate models: on all narrow operands, and on samples of up to 64 bits.
+- The wording of each failure's message.
