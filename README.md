@@ -77,8 +77,8 @@ and proved.stet.
   same way, and each undoes the other.
 - Every call ends, and none panics apart from the caller's bugs above.
 
-Each proof is about one call. A chain of calls never rules out a result either, but it may leave a fixed
-bit unknown, since each operation takes its operands to be independent.
+Precision is proved for one operation at a time. A chain of them may leave a fixed bit unknown, since a
+value doesn't record how its bits depend on each other, or on another value's.
 
 ## What's checked at run time
 
