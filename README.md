@@ -75,7 +75,8 @@ and proved.stet.
 - `parse` accepts exactly the texts of 1 to 64 digits, and holds just the bits that they spell, highest
   first. Its failure names the first bad digit, or else the number of digits. `"{a}"` spells a's bits in the
   same way, and each undoes the other.
-- Every call ends, and none panics apart from the caller's bugs above.
+- Every call ends. None panics or turns down its arguments, apart from the bad bits and the caller's bugs
+  above.
 
 Precision is proved for one operation at a time. A chain of them may leave a fixed bit unknown, since a
 value doesn't record how its bits depend on each other, or on another value's.
