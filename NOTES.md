@@ -1,6 +1,12 @@
 # Notes
 
 ## Open questions
+- Should a product know the same in either order? SPEC.md lets multiplication leave fixed bits unknown, and
+  doesn't say how many. Today, at 64 bits, (-2 or -1) times (2 or 3) knows 61 bits, and the other order knows
+  none. Working out both orders and keeping what either knows would mend that, for twice the work.
+- Should knowing more of an operand never give a product that knows less? SPEC.md doesn't ask for it, and
+  from 5 bits up a product sometimes does know less. Ruling that out would take another way of multiplying,
+  since using both orders isn't enough.
 - SPEC.md says that fully known inputs give fully known answers. That's taken not to cover a join of two
   different integers, which has to allow both.
 - SPEC.md leaves oversized shifts and mismatched widths to the builder. README.md says what was chosen.

@@ -49,8 +49,11 @@ width, so -1 in 8 bits is 255.
 - **Operands are taken to be independent.** `a.bit_xor(a)` isn't known to be zero, since two values that
   know the same may be different integers. `a == b` says whether they know the same, and
   `a.compare(:equal, b)` whether the integers are equal.
-- **Multiplication may leave a fixed bit unknown,** and `a.multiply(b)` may know more or less than
-  `b.multiply(a)`.
+- **Multiplication may leave fixed bits unknown,** even most of them.
+  - The order matters. `1111111?` times `0000001?` is `11111???`, but the other way round no bit is known.
+  - Knowing more of an operand may give a product that knows less. `1111111?` times `00000?1?` is
+    `1111????`, but times `0000011?` it's `111?????`. So to analyze a loop, join each round's value with
+    the last one, as the demo does. That always settles.
 
 ## What's proved
 
@@ -91,8 +94,8 @@ pair of widths, and on indexes and widths at and beyond each end of their range.
 - How precise a product of partly known operands is:
   - It's the best possible for 98.9% of all pairs of 4-bit operands.
   - On samples of 16, 32 and 64 bits with up to four unknown bits in each operand, it finds at least 97% of
-    the fixed bits. With more unknown bits the best answer isn't worked out, and a test just checks that it
-    knows as many bits as it does today.
+    the fixed bits overall, though a single product may miss all of its own. With more unknown bits the best
+    answer isn't worked out, and a test just checks that it knows as many bits as it does today.
   - It knows the low bits that no unknown bit can reach, and multiplying by a power of two is as precise as
     shifting. Both are tried on samples of 1 to 64 bits.
 - The claims' own definitions of wrapping, signs, shifts and comparisons. The tests compare the operations

@@ -1,8 +1,17 @@
 import knownbits { KnownBits }
+import ./model { bits }
 
 test "the example in README.md gives what its comments say" {
   index = KnownBits.parse("0000????")
   offset = index.multiply(KnownBits.constant(8, 4)).add(KnownBits.constant(8, 1))
   expect "{offset}" == "00????01"
   expect offset.compare(:unsigned_less, KnownBits.constant(8, 64)).name == "yes"
+}
+
+// These aren't the best answers. If a change improves them, README.md needs other examples.
+test "the products that README.md warns about are as it says" {
+  expect bits("1111111?").multiply(bits("0000001?")) == bits("11111???")
+  expect bits("0000001?").multiply(bits("1111111?")) == bits("????????")
+  expect bits("1111111?").multiply(bits("00000?1?")) == bits("1111????")
+  expect bits("1111111?").multiply(bits("0000011?")) == bits("111?????")
 }
