@@ -24,7 +24,7 @@ demo/main.stet removes a mask, analyzes a loop and finds stuck wires. Build it w
 
 A `KnownBits` has a width of 1 to 64 bits. It *allows* each integer of that width that agrees with the
 bits that it knows. Integers go in and out as a `u64`, with negative ones in two's complement at that
-width, so -1 in 8 bits is 255.
+width, so -1 in 8 bits is 255. Only `signed_min()` and `signed_max()` return an `Int`, where -1 is -1.
 
 | To | Call |
 |-|-|
@@ -45,7 +45,7 @@ width, so -1 in 8 bits is 255.
   truncating to more. Check a width that comes from input with `Width.of(n)`.
 - **A shift's amount is unsigned, and can have any width.** Shifting by the value's width or more moves
   every bit out, which leaves zeros, or copies of the sign for `:right_signed`. To model a processor that
-  uses only the amount's low 5 bits, pass `amount.truncate(5)`.
+  uses only the amount's low 5 bits, pass `amount.truncate(min(amount.width, 5))`.
 - **Operands are taken to be independent.** `a.bit_xor(a)` isn't known to be zero, since two values that
   know the same may be different integers. `a == b` says whether they know the same, and
   `a.compare(:equal, b)` whether the integers are equal.

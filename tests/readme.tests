@@ -15,3 +15,10 @@ test "the products that README.md warns about are as it says" {
   expect bits("1111111?").multiply(bits("00000?1?")) == bits("1111????")
   expect bits("1111111?").multiply(bits("0000011?")) == bits("111?????")
 }
+
+test "README.md's way to use an amount's low 5 bits works at every width" {
+  width = each(1..=64)
+  amount = bits("1".repeat(width))
+  result = KnownBits.constant(32, 1).shift(:left, amount.truncate(min(amount.width, 5)))
+  expect result.value() == u64(1) << (amount.ones % 32)
+}
