@@ -21,5 +21,5 @@ None.
 9. When a signed product can't overflow, I know every leading bit that its least and greatest values share.
 
 ## Other rules
-- A product knows every bit that long multiplication finds, with either operand first. tests/model.tests
-  spells that method out.
+- A product knows every bit that long multiplication finds, with either operand first. The tests'
+  `long_product` spells that method out.

@@ -98,3 +98,46 @@ test "a product is no wider than its two operands together" {
   operand = bits("0".repeat(64 - size) + "?".repeat(size))
   expect operand.multiply(operand).unknowns().bit_width() == 2 * size
 }
+
+// Returns what long multiplication knows of a * b, which is the least that a product has to know.
+// It starts from the known ones of both, and adds a row that may be there for each unknown bit.
+fn long_product(a: KnownBits, b: KnownBits) -> KnownBits {
+  var total = KnownBits.constant(a.width, wrap(a.ones *% b.ones, a.width))
+  for (factor, chooser) in [(KnownBits.constant(b.width, b.ones), a), (a, b)] {
+    for index in 0..a.width {
+      if chooser.bit(index) == :unknown {
+        total = total.join(total.add(factor.shift_by(:left, u64(index))))
+      }
+    }
+  }
+
+  // No product has more digits than the greatest unsigned one.
+  greatest = a.unsigned_max().checked_mul(b.unsigned_max()) else return total
+  digits = wrap((i128(1) << greatest.bit_width()) - 1, a.width)
+  total.bit_and(KnownBits.constant(a.width, digits))
+}
+
+// Runs a check on every pair of up to 4 bits, and on a sample of pairs at any greater width.
+fn for_pairs(width: Width, check: fn(KnownBits, KnownBits)) {
+  if width <= 4 {
+    values = every_value(width)
+    for a in values {
+      for b in values { check(a, b) }
+    }
+  } else {
+    var rng = random.new(u64(width))
+    for _ in 0..200 {
+      check(any_operand(edit rng, width), any_operand(edit rng, width))
+    }
+  }
+}
+
+// Half of these are small signed integers, since products of full-width ones nearly always wrap.
+fn any_operand(edit rng: random.Rng, width: Width) -> KnownBits {
+  if rng.below(2) == 0 { return random_value(edit rng, width) }
+  random_value(edit rng, 1 + rng.below(width)).sign_extend(width)
+}
+
+test "a product knows all that long multiplication does" {
+  for_pairs(each(1..=64), (a, b) => { expect knows_at_least(a.multiply(b), long_product(a, b)) })
+}
