@@ -50,9 +50,9 @@ width, so -1 in 8 bits is 255. Only `signed_min()` and `signed_max()` return an 
   know the same may be different integers. `a == b` says whether they know the same, and
   `a.compare(:equal, b)` whether the integers are equal.
 - **Multiplication may leave fixed bits unknown,** even most of them.
-  - The order matters. `1111111?` times `0000001?` is `11111???`, but the other way round no bit is known.
-  - Knowing more of an operand may give a product that knows less. `1111111?` times `00000?1?` is
-    `1111????`, but times `0000011?` it's `111?????`. So to analyze a loop, join each round's value with
+  - The order never matters: `a.multiply(b) == b.multiply(a)`.
+  - Knowing more of an operand may give a product that knows less. `011?1?` times `0000?1` is
+    `0?????`, but times `000011` it's `??????`. So to analyze a loop, join each round's value with
     the last one, as the demo does. That always settles.
 
 ## What's proved

@@ -1,10 +1,35 @@
 // Wrapping multiplication. It may leave a bit unknown that's the same in every product.
 part of knownbits
 
+// Long multiplication loses different bits in each order, so this keeps what either order knows.
+pub fn KnownBits.multiply(self, other: KnownBits) -> KnownBits {
+  require @width == other.width
+
+  claim result.width == @width
+  claim every x: u64, y: u64 {
+    if @allows(x) and other.allows(y) { result.allows(wrapped(x * y, @width)) }
+  }
+
+  claim if @unknowns() | other.unknowns() == 0 { result.unknowns() == 0 }
+
+  @long_multiply(other).meet(other.long_multiply(self))
+}
+
+// Returns all that either value knows, given that both describe the same integer.
+fn KnownBits.meet(self, other: KnownBits) -> KnownBits {
+  proved require @width == other.width
+  proved require any x: u64 { @allows(x) and other.allows(x) }
+
+  claim result.width == @width
+  claim every x: u64 { result.allows(x) == (@allows(x) and other.allows(x)) }
+
+  KnownBits { width: @width, ones: @ones | other.ones, maybe_ones: @maybe_ones & other.maybe_ones }
+}
+
 // Write x as the known ones of self plus the rest of x, and y in the same way. Then
 //     x * y = (ones of x) * (ones of y) + (ones of y) * (rest of x) + x * (rest of y)
 // The first part is exact, and the others take one step for each unknown bit.
-pub fn KnownBits.multiply(self, other: KnownBits) -> KnownBits {
+fn KnownBits.long_multiply(self, other: KnownBits) -> KnownBits {
   require @width == other.width
 
   claim result.width == @width

@@ -138,6 +138,25 @@ fn any_operand(edit rng: random.Rng, width: Width) -> KnownBits {
   random_value(edit rng, 1 + rng.below(width)).sign_extend(width)
 }
 
-test "a product knows all that long multiplication does" {
-  for_pairs(each(1..=64), (a, b) => { expect knows_at_least(a.multiply(b), long_product(a, b)) })
+test "a product knows all that long multiplication does in either order" {
+  for_pairs(each(1..=64), (a, b) => {
+    expect knows_at_least(a.multiply(b), long_product(a, b))
+    expect knows_at_least(a.multiply(b), long_product(b, a))
+  })
 }
+
+test "swapping a product's operands changes nothing" {
+  for_pairs(each(1..=64), (a, b) => { expect a.multiply(b) == b.multiply(a) })
+}
+
+// Whether a times b is exactly `product`, in both orders.
+fn gives(a: Str, b: Str, product: Str) -> Bool {
+  bits(a).multiply(bits(b)) == bits(product) and bits(b).multiply(bits(a)) == bits(product)
+}
+
+// (2 or 3) times (-2 or -1).
+expect gives("0000001?", "1111111?", "11111???")
+expect gives("0".repeat(62) + "1?", "1".repeat(63) + "?", "1".repeat(61) + "???")
+
+// (1 or 3) times (14 or 15) can wrap, and is 10, 13, 14 or 15.
+expect gives("000?1", "0111?", "01???")

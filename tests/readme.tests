@@ -10,10 +10,8 @@ test "the example in README.md gives what its comments say" {
 
 // These aren't the best answers. If a change improves them, README.md needs other examples.
 test "the products that README.md warns about are as it says" {
-  expect bits("1111111?").multiply(bits("0000001?")) == bits("11111???")
-  expect bits("0000001?").multiply(bits("1111111?")) == bits("????????")
-  expect bits("1111111?").multiply(bits("00000?1?")) == bits("1111????")
-  expect bits("1111111?").multiply(bits("0000011?")) == bits("111?????")
+  expect bits("011?1?").multiply(bits("0000?1")) == bits("0?????")
+  expect bits("011?1?").multiply(bits("000011")) == bits("??????")
 }
 
 test "README.md's way to use an amount's low 5 bits works at every width" {
