@@ -1,18 +1,27 @@
 // Wrapping multiplication. It may leave a bit unknown that's the same in every product.
 part of knownbits
 
-// Long multiplication loses different bits in each order, so this keeps what either order knows.
+// Long multiplication loses different bits in each order, and often loses the sign, which the range
+// of the signed products keeps. So this puts together what all three know.
 pub fn KnownBits.multiply(self, other: KnownBits) -> KnownBits {
   require @width == other.width
 
   claim result.width == @width
   claim every x: u64, y: u64 {
     if @allows(x) and other.allows(y) { result.allows(wrapped(x * y, @width)) }
+  } by {
+    product_wraps(x, y, @width)
   }
 
   claim if @unknowns() | other.unknowns() == 0 { result.unknowns() == 0 }
 
-  @long_multiply(other).meet(other.long_multiply(self))
+  // Constants need only one multiplication, and would otherwise take several times as long.
+  if @unknowns() | other.unknowns() == 0 { return blurred(@width, @ones *% other.ones, 0) }
+  total = @long_multiply(other).meet(other.long_multiply(self))
+
+  // The steps can overestimate how far a carry gets, so that 8 bits times 8 would seem to need 17.
+  possible = product_mask(@maybe_ones, other.maybe_ones)
+  total.narrowed(@width, possible).meet(@range_multiply(other))
 }
 
 // Returns all that either value knows, given that both describe the same integer.
@@ -26,10 +35,9 @@ fn KnownBits.meet(self, other: KnownBits) -> KnownBits {
   KnownBits { width: @width, ones: @ones | other.ones, maybe_ones: @maybe_ones & other.maybe_ones }
 }
 
-// Write x as the known ones of self plus the rest of x, and y in the same way. Then
-//     x * y = (ones of x) * (ones of y) + (ones of y) * (rest of x) + x * (rest of y)
-// The first part is exact, and the others take one step for each unknown bit.
-fn KnownBits.long_multiply(self, other: KnownBits) -> KnownBits {
+// Returns the leading bits that the least and the greatest signed product share, or no bits if a
+// product can overflow.
+fn KnownBits.range_multiply(self, other: KnownBits) -> KnownBits {
   require @width == other.width
 
   claim result.width == @width
@@ -37,18 +45,43 @@ fn KnownBits.long_multiply(self, other: KnownBits) -> KnownBits {
     if @allows(x) and other.allows(y) { result.allows(wrapped(x * y, @width)) }
   }
 
-  claim if @unknowns() | other.unknowns() == 0 { result.unknowns() == 0 }
+  (least, greatest) = @product_range(other) else return KnownBits.unknown(@width)
+  highest = Int(all_ones(@width) >> 1)
+  if least < -highest - 1 or greatest > highest { return KnownBits.unknown(@width) }
+  leading_bits(@width, least, greatest)
+}
+
+// Returns the least and the greatest signed product, or none if one doesn't fit an Int. Each comes
+// from an end of both operands' ranges.
+fn KnownBits.product_range(self, other: KnownBits) -> (Int, Int)? {
+  a = try @signed_min().checked_mul(other.signed_min())
+  b = try @signed_min().checked_mul(other.signed_max())
+  c = try @signed_max().checked_mul(other.signed_min())
+  d = try @signed_max().checked_mul(other.signed_max())
+  (min(min(a, b), min(c, d)), max(max(a, b), max(c, d)))
+}
+
+// Returns the leading bits that two signed integers share, as does every integer between them.
+fn leading_bits(width: Width, least: Int, greatest: Int) -> KnownBits {
+  differing = u64.wrap(least) ^ u64.wrap(greatest)
+  blurred(width, u64.wrap(least), if differing == 0 { 0 } else { all_ones(differing.bit_width()) })
+}
+
+// Write x as the known ones of self plus the rest of x, and y in the same way. Then
+//     x * y = (ones of x) * (ones of y) + (ones of y) * (rest of x) + x * (rest of y)
+// The first part is exact, and the others take one step for each unknown bit.
+fn KnownBits.long_multiply(self, other: KnownBits) -> KnownBits {
+  claim result.width == 64
+  claim every x: u64, y: u64 {
+    if @allows(x) and other.allows(y) { result.allows(x *% y) }
+  }
 
   // The low bits of a product don't depend on the width, so this works on whole words.
   known_part = word(@ones *% other.ones)
   middle = known_part.add_product(word(other.ones), @unknowns())
   total = middle.add_product(KnownBits { ..self, width: 64 }, other.unknowns())
-
-  // The steps can overestimate how far a carry gets, so that 8 bits times 8 would seem to need 17.
-  possible = product_mask(@maybe_ones, other.maybe_ones)
-  answer = total.narrowed(@width, possible)
   prove every x: u64, y: u64 {
-    if @allows(x) and other.allows(y) { answer.allows(wrapped(x * y, @width)) }
+    if @allows(x) and other.allows(y) { total.allows(x *% y) }
   } by {
     spec first = @ones *% other.ones
     spec second = first +% (other.ones *% (x & ~@ones))
@@ -60,16 +93,9 @@ fn KnownBits.long_multiply(self, other: KnownBits) -> KnownBits {
     // The total allows the sum of the three parts, which is the product.
     prove total.allows(second +% (x *% (y & ~other.ones)))
     product_splits(@ones, x, other.ones, y)
-
-    // So it allows the product.
-    prove total.allows(x *% y)
-
-    // The mask clears no bit that a product can have.
-    prove (x *% y) & ~possible == 0
-    product_wraps(x, y, @width)
   }
 
-  answer
+  total
 }
 
 // Adds `factor` times a number that may have any of the bits in `choices`, by long multiplication.

@@ -112,3 +112,15 @@ pub fn column_sum(a: KnownBits, b: KnownBits, sign: Int = 1) -> KnownBits {
 
   KnownBits.from_masks(a.width, zeros, ones)
 }
+
+// Returns the leading bits that the least and the greatest of these numbers share in two's
+// complement, or no bits if either doesn't fit the width as a signed integer.
+pub fn shared_leading_bits(width: Width, numbers: [i128]) -> KnownBits {
+  sorted = numbers.sorted()
+  (least, greatest) = (sorted[0], sorted[sorted.size - 1])
+  half = modulus(width) / 2
+  if least < -half or greatest >= half { return bits("?".repeat(width)) }
+  digits = "{shared_bits(width, [wrap(least, width), wrap(greatest, width)])}"
+  (leading, _) = digits.cut('?')
+  bits(leading.pad_end(width, '?'))
+}

@@ -1,6 +1,9 @@
 import knownbits { KnownBits, Width }
 import random
-import ./model { Sample, best_answer, bits, every_value, random_value, wrap }
+import ./model {
+  Sample, best_answer, bits, every_value, members, random_value, shared_leading_bits, to_signed,
+  wrap,
+}
 
 expect bits("0111").multiply(bits("0011")) == bits("0101")
 expect bits("????").multiply(bits("0000")) == bits("0000")
@@ -160,3 +163,63 @@ expect gives("0".repeat(62) + "1?", "1".repeat(63) + "?", "1".repeat(61) + "???"
 
 // (1 or 3) times (14 or 15) can wrap, and is 10, 13, 14 or 15.
 expect gives("000?1", "0111?", "01???")
+
+// (-4 to -1) squared is 1 to 16, and (-8 to -1) squared is 1 to 64.
+expect gives("111111??", "111111??", "000?????")
+expect gives("1".repeat(61) + "???", "1".repeat(61) + "???", "0".repeat(57) + "???????")
+
+// (-8 to -1) times 3.
+expect gives("1".repeat(29) + "???", "0".repeat(30) + "11", "1".repeat(27) + "?????")
+
+// (-64 or -63) times 2. The least product, -128, just fits.
+expect gives("1100000?", "00000010", "100000?0")
+
+// (-128 or -127) times -1. The greatest product, 128, just doesn't.
+expect gives("1000000?", "11111111", "????????")
+expect gives("1" + "0".repeat(62) + "?", "1".repeat(64), "?".repeat(64))
+
+// (-2 or -1) times (0 or 1) can be 0 or -1.
+expect gives("1111111?", "0000000?", "????????")
+
+// Tries every pair of integers, so the operands can't have many unknown bits.
+fn check_signed_product(a: KnownBits, b: KnownBits) {
+  (product, width) = (a.multiply(b), a.width)
+  reals = members(a).flat_map(x => members(b).map(y => to_signed(x, width) * to_signed(y, width)))
+  expect reals.all(real => product.allows(wrap(real, width)))
+  expect knows_at_least(product, shared_leading_bits(width, reals))
+}
+
+test "a narrow signed product that can't overflow knows its range's leading bits" {
+  for_pairs(each(1..=4), check_signed_product)
+}
+
+test "a wide signed product that can't overflow knows its range's leading bits" {
+  width = each(5..=64)
+  var rng = random.new(u64(width))
+  for _ in 0..200 {
+    // The sizes add up to about the width, so that products fall on both sides of overflowing.
+    size = 1 + rng.below(width)
+    other_size = (width - size + rng.below(4)).clamp(1, width)
+    a = nearly_known(edit rng, size).sign_extend(width)
+    b = nearly_known(edit rng, other_size).sign_extend(width)
+    if a.unknowns().count_ones() + b.unknowns().count_ones() <= 8 { check_signed_product(a, b) }
+  }
+}
+
+test "products of small signed integers find nearly all of the bits that are fixed" {
+  // These are the upper 60 bits of each operand, and how many bits the products know today.
+  (upper_a, upper_b, least_found) =
+    each(("0", "0", 388_469), ("0", "1", 318_046), ("1", "1", 386_336))
+  lows = every_value(4)
+  var found = 0, fixed = 0
+  for a in lows.map(low => bits("{upper_a.repeat(60)}{low}")) {
+    for b in lows.map(low => bits("{upper_b.repeat(60)}{low}")) {
+      check_signed_product(a, b)
+      expect a.multiply(b) == b.multiply(a)
+      found += 64 - a.multiply(b).unknowns().count_ones()
+      fixed += 64 - best_answer(a, b, (x, y) => x *% y).unknowns().count_ones()
+    }
+  }
+
+  expect found >= least_found and found * 1000 / fixed >= 999
+}
