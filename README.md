@@ -49,8 +49,12 @@ width, so -1 in 8 bits is 255. Only `signed_min()` and `signed_max()` return an 
 - **Operands are taken to be independent.** `a.bit_xor(a)` isn't known to be zero, since two values that
   know the same may be different integers. `a == b` says whether they know the same, and
   `a.compare(:equal, b)` whether the integers are equal.
-- **Multiplication may leave fixed bits unknown,** even most of them.
-  - The order never matters: `a.multiply(b) == b.multiply(a)`.
+- **A product is the same in either order, and keeps its sign if it can't overflow.** Read both operands as
+  signed. If the least and the greatest product fit the width, the answer knows all the leading bits that
+  those two share. So `111111??` (-4 to -1) times itself, which is 1 to 16, is `000?????`.
+- **Multiplication may leave other fixed bits unknown.**
+  - A product that can overflow may miss all of them. `01111?` times `1111?1` always starts with `100`, but
+    no bit is known.
   - Knowing more of an operand may give a product that knows less. `011?1?` times `0000?1` is
     `0?????`, but times `000011` it's `??????`. So to analyze a loop, join each round's value with
     the last one, as the demo does. That always settles.
@@ -92,10 +96,14 @@ pair of widths, and on indexes and widths at and beyond each end of their range.
 ## What's only tested
 
 - How precise a product of partly known operands is:
-  - It's the best possible for 98.9% of all pairs of 4-bit operands.
-  - On samples of 16, 32 and 64 bits with up to four unknown bits in each operand, it finds at least 97% of
+  - It's the best possible for 99.0% of all pairs of 4-bit operands.
+  - On samples of 16, 32 and 64 bits with up to four unknown bits in each operand, it finds at least 98% of
     the fixed bits overall, though a single product may miss all of its own. With more unknown bits the best
     answer isn't worked out, and a test just checks that it knows as many bits as it does today.
+  - On all pairs of 64-bit operands whose upper 60 bits are all zeros or all ones, it finds 99.9% of the
+    fixed bits.
+  - It knows all that long multiplication does, with either operand first. That's tried on all pairs of up to
+    4 bits, and on samples of up to 64.
   - It knows the low bits that no unknown bit can reach, and multiplying by a power of two is as precise as
     shifting. Both are tried on samples of 1 to 64 bits.
 - The claims' own definitions of wrapping, signs, shifts and comparisons. The tests compare the operations

@@ -26,7 +26,7 @@ test "a product of narrow operands allows every real one, and is nearly always t
   }
 
   // This is out of 6,561 pairs. If it falls, a change has lost precision.
-  expect best_count >= 6489
+  expect best_count >= 6499
 }
 
 // Returns a value that has up to four unknown bits, so that brute force can try all its integers.
@@ -39,7 +39,7 @@ fn nearly_known(edit rng: random.Rng, width: Width) -> KnownBits {
 
 test "a wide product of nearly known operands finds most of the bits that are fixed" {
   // These are what it finds today, in tenths of a percent. If one falls, precision has been lost.
-  (width, least_share) = each((16, 989), (32, 980), (64, 973))
+  (width, least_share) = each((16, 992), (32, 987), (64, 984))
   var rng = random.new(u64(width)), found = 0, fixed = 0
   for _ in 0..1000 {
     (a, b) = (nearly_known(edit rng, width), nearly_known(edit rng, width))
@@ -54,7 +54,7 @@ test "a wide product of nearly known operands finds most of the bits that are fi
 
 test "wide products with many unknown bits lose no more precision than they do today" {
   // Brute force is out of reach here, so this counts the bits that 1,000 products know.
-  (width, least_found) = each((16, 5384), (32, 8679), (64, 11_805))
+  (width, least_found) = each((16, 5411), (32, 8724), (64, 11_973))
   var rng = random.new(u64(width)), found = 0
   for _ in 0..1000 {
     product = random_value(edit rng, width).multiply(random_value(edit rng, width))

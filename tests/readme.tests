@@ -1,5 +1,5 @@
 import knownbits { KnownBits }
-import ./model { bits }
+import ./model { best_answer, bits, wrap }
 
 test "the example in README.md gives what its comments say" {
   index = KnownBits.parse("0000????")
@@ -10,6 +10,9 @@ test "the example in README.md gives what its comments say" {
 
 // These aren't the best answers. If a change improves them, README.md needs other examples.
 test "the products that README.md warns about are as it says" {
+  (a, b) = (bits("01111?"), bits("1111?1"))
+  expect best_answer(a, b, (x, y) => wrap(x * y, 6)) == bits("100???")
+  expect a.multiply(b) == bits("??????")
   expect bits("011?1?").multiply(bits("0000?1")) == bits("0?????")
   expect bits("011?1?").multiply(bits("000011")) == bits("??????")
 }
