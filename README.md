@@ -72,6 +72,8 @@ and proved.stet.
 - Not, and, or, xor, `zero_extend` and `truncate` lose nothing: each integer that the answer allows is a
   real result.
 - Sums, differences, shifts and `sign_extend` know every bit that's the same in all results.
+- A product is the same in either order. If no signed product of the allowed integers overflows the width, it
+  knows every leading bit that the least and the greatest of them share.
 - A join allows all that either side does, and knows just the bits that they agree on. Order and grouping
   don't matter.
 - `unknown`, `constant` and `from_masks` hold exactly the bits that they're given, and the last two fail
@@ -95,7 +97,7 @@ pair of widths, and on indexes and widths at and beyond each end of their range.
 
 ## What's only tested
 
-- How precise a product of partly known operands is:
+- How precise a product of partly known operands is, beyond the leading bits above:
   - It's the best possible for 99.0% of all pairs of 4-bit operands.
   - On samples of 16, 32 and 64 bits with up to four unknown bits in each operand, it finds at least 98% of
     the fixed bits overall, though a single product may miss all of its own. With more unknown bits the best

@@ -9,19 +9,45 @@ pub fn KnownBits.multiply(self, other: KnownBits) -> KnownBits {
   claim result.width == @width
   claim every x: u64, y: u64 {
     if @allows(x) and other.allows(y) { result.allows(wrapped(x * y, @width)) }
-  } by {
-    product_wraps(x, y, @width)
   }
 
   claim if @unknowns() | other.unknowns() == 0 { result.unknowns() == 0 }
+  claim every z: u64 {
+    if result.allows(z) { @range_multiply(other).allows(z) }
+  }
+
+  prove @allows(@ones) and other.allows(other.ones)
+  prove @range_multiply(other).allows(wrapped(@ones * other.ones, @width))
 
   // Constants need only one multiplication, and would otherwise take several times as long.
-  if @unknowns() | other.unknowns() == 0 { return blurred(@width, @ones *% other.ones, 0) }
+  if @unknowns() | other.unknowns() == 0 {
+    prove @value() == @ones and other.value() == other.ones
+    proof product_wraps(@ones, other.ones, @width)
+    return blurred(@width, @ones *% other.ones, 0)
+  }
+
+  prove @long_multiply(other).allows(@ones *% other.ones)
+  prove other.long_multiply(self).allows(@ones *% other.ones)
   total = @long_multiply(other).meet(other.long_multiply(self))
 
   // The steps can overestimate how far a carry gets, so that 8 bits times 8 would seem to need 17.
   possible = product_mask(@maybe_ones, other.maybe_ones)
-  total.narrowed(@width, possible).meet(@range_multiply(other))
+  answer = total.narrowed(@width, possible)
+  prove every x: u64, y: u64 {
+    if @allows(x) and other.allows(y) { answer.allows(wrapped(x * y, @width)) }
+  } by {
+    parts_are_allowed(self, x)
+    parts_are_allowed(other, y)
+    prove x *% y == y *% x
+    prove total.allows(x *% y)
+
+    // The mask clears no bit that a product can have.
+    prove (x *% y) & ~possible == 0
+    product_wraps(x, y, @width)
+  }
+
+  prove answer.allows(wrapped(@ones * other.ones, @width))
+  answer.meet(@range_multiply(other))
 }
 
 // Returns all that either value knows, given that both describe the same integer.
@@ -48,23 +74,66 @@ fn KnownBits.range_multiply(self, other: KnownBits) -> KnownBits {
   (least, greatest) = @product_range(other) else return KnownBits.unknown(@width)
   highest = Int(all_ones(@width) >> 1)
   if least < -highest - 1 or greatest > highest { return KnownBits.unknown(@width) }
-  leading_bits(@width, least, greatest)
+  answer = leading_bits(@width, least, greatest)
+  prove every x: u64, y: u64 {
+    if @allows(x) and other.allows(y) { answer.allows(wrapped(x * y, @width)) }
+  } by {
+    spec product = signed(x, @width) * signed(y, @width)
+    prove least <= product <= greatest
+    prove answer.allows(wrapped(product, @width))
+    signs_wrap_away(x, y, @width)
+  }
+
+  answer
 }
 
 // Returns the least and the greatest signed product, or none if one doesn't fit an Int. Each comes
 // from an end of both operands' ranges.
 fn KnownBits.product_range(self, other: KnownBits) -> (Int, Int)? {
+  claim if result is some((least, greatest)) {
+    every x: u64, y: u64 {
+      if @allows(x) and other.allows(y) {
+        least <= signed(x, @width) * signed(y, other.width) <= greatest
+      }
+    }
+  }
+
   a = try @signed_min().checked_mul(other.signed_min())
   b = try @signed_min().checked_mul(other.signed_max())
   c = try @signed_max().checked_mul(other.signed_min())
   d = try @signed_max().checked_mul(other.signed_max())
-  (min(min(a, b), min(c, d)), max(max(a, b), max(c, d)))
+  (least, greatest) = (min(min(a, b), min(c, d)), max(max(a, b), max(c, d)))
+  prove every x: u64, y: u64 {
+    if @allows(x) and other.allows(y) {
+      least <= signed(x, @width) * signed(y, other.width) <= greatest
+    }
+  } by {
+    spec (m, n) = (signed(x, @width), signed(y, other.width))
+    product_is_between(other.signed_min(), n, other.signed_max(), @signed_min())
+    product_is_between(other.signed_min(), n, other.signed_max(), @signed_max())
+    product_is_between(@signed_min(), m, @signed_max(), n)
+  }
+
+  (least, greatest)
 }
 
 // Returns the leading bits that two signed integers share, as does every integer between them.
 fn leading_bits(width: Width, least: Int, greatest: Int) -> KnownBits {
-  differing = u64.wrap(least) ^ u64.wrap(greatest)
-  blurred(width, u64.wrap(least), if differing == 0 { 0 } else { all_ones(differing.bit_width()) })
+  claim result.width == width
+  claim every n: Int {
+    if least <= n <= greatest { result.allows(wrapped(n, width)) }
+  } by {
+    range_shares_leading_bits(least, n, greatest)
+    signed_wraps(n, width)
+    blurred_allows(
+      width,
+      u64.wrap(least),
+      low_bits(u64.wrap(least) ^ u64.wrap(greatest)),
+      u64.wrap(n),
+    )
+  }
+
+  blurred(width, u64.wrap(least), low_bits(u64.wrap(least) ^ u64.wrap(greatest)))
 }
 
 // Write x as the known ones of self plus the rest of x, and y in the same way. Then
@@ -168,7 +237,12 @@ fn product_mask(a: u64, b: u64) -> u64 {
   }
 
   greatest = a.checked_mul(b) else return u64.max_value()
-  if greatest == 0 { 0 } else { all_ones(greatest.bit_width()) }
+  low_bits(greatest)
+}
+
+// Returns x's highest one and every bit below it.
+fn low_bits(x: u64) -> u64 {
+  if x == 0 { 0 } else { all_ones(x.bit_width()) }
 }
 
 fn word(value: u64) -> KnownBits { KnownBits { width: 64, ones: value, maybe_ones: value } }

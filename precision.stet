@@ -95,3 +95,35 @@ pub proof fn truncate_is_exact(a: KnownBits, width: Width, z: u64) {
   sum_wraps(x, 0, width)
   prove a.allows(x) and x & all_ones(width) == z
 }
+
+// A product may leave fixed bits unknown, but not the leading bits of its signed range. This takes
+// any bounds on the products that fit the width, so it covers the least and the greatest product.
+pub proof fn multiply_keeps_leading_bits(
+  a: KnownBits,
+  b: KnownBits,
+  least: Int,
+  greatest: Int,
+  z: u64,
+  index: Int,
+) {
+  spec width = a.width
+
+  require b.width == width, a.multiply(b).allows(z), 0 <= index < width
+  require -(1 << (width - 1)) <= least, greatest < 1 << (width - 1)
+  require every x: u64, y: u64 {
+    if a.allows(x) and b.allows(y) { least <= signed(x, width) * signed(y, width) <= greatest }
+  }
+
+  claim if wrapped(least, width) >> index == wrapped(greatest, width) >> index {
+    z >> index == wrapped(least, width) >> index
+  }
+
+  product_range_is_tight(a, b, least, greatest)
+  if a.product_range(b) is some((low, high)) {
+    prove a.range_multiply(b) == leading_bits(width, low, high)
+    prove a.range_multiply(b).allows(z)
+    if wrapped(least, width) >> index == wrapped(greatest, width) >> index {
+      inner_range_shares_more(width, least, low, high, greatest, z, index)
+    }
+  }
+}

@@ -25,6 +25,12 @@ pub proof fn joins_ignore_order_and_grouping(a: KnownBits, b: KnownBits, c: Know
   claim a.join(a) == a
 }
 
+pub proof fn products_ignore_order(a: KnownBits, b: KnownBits) {
+  require a.width == b.width
+
+  claim a.multiply(b) == b.multiply(a)
+}
+
 // A bitwise operation loses nothing, since each integer that its answer allows is a real result.
 // Each proof names operands that give it.
 

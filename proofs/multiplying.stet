@@ -41,3 +41,87 @@ proof fn parts_are_allowed(known: KnownBits, x: u64) {
   claim known.ones & ~x == 0
   claim x <= known.maybe_ones
 }
+
+proof fn product_is_between(low: Int, n: Int, high: Int, factor: Int) {
+  require low <= n <= high
+
+  claim min(low * factor, high * factor) <= n * factor <= max(low * factor, high * factor)
+}
+
+// Reading the operands as signed only changes their product by a multiple of 2 to the `width`.
+proof fn signs_wrap_away(x: u64, y: u64, width: Width) {
+  claim wrapped(signed(x, width) * signed(y, width), width) == wrapped(x * y, width)
+}
+
+proof fn range_shares_leading_bits(least: Int, n: Int, greatest: Int) {
+  require Int.min_value() <= least <= n <= greatest <= Int.max_value()
+
+  claim agree(u64.wrap(n), u64.wrap(least), low_bits(u64.wrap(least) ^ u64.wrap(greatest)))
+}
+
+// Bounds on every signed product are also bounds on the four that product_range works out.
+proof fn product_range_is_tight(a: KnownBits, b: KnownBits, least: Int, greatest: Int) {
+  require Int.min_value() <= least, greatest <= Int.max_value()
+  require every x: u64, y: u64 {
+    if a.allows(x) and b.allows(y) { least <= signed(x, a.width) * signed(y, b.width) <= greatest }
+  }
+
+  claim a.product_range(b) is some((low, high)) and least <= low <= high <= greatest
+
+  prove least <= a.signed_min() * b.signed_min() <= greatest
+  prove least <= a.signed_min() * b.signed_max() <= greatest
+  prove least <= a.signed_max() * b.signed_min() <= greatest
+  prove least <= a.signed_max() * b.signed_max() <= greatest
+}
+
+// A range inside another shares at least as many leading bits.
+proof fn inner_range_shares_more(
+  width: Width,
+  least: Int,
+  low: Int,
+  high: Int,
+  greatest: Int,
+  z: u64,
+  index: Int,
+) {
+  require -(1 << (width - 1)) <= least <= low <= high <= greatest < 1 << (width - 1)
+  require leading_bits(width, low, high).allows(z), 0 <= index < width
+  require wrapped(least, width) >> index == wrapped(greatest, width) >> index
+
+  claim z >> index == wrapped(least, width) >> index
+
+  leading_bits_survive_wrapping(least, greatest, width, index)
+  prove low >> index == least >> index and high >> index == least >> index
+  leading_bits_survive_wrapping(least, low, width, index)
+  leading_bits_are_known(width, low, high, z, index)
+}
+
+proof fn leading_bits_survive_wrapping(m: Int, n: Int, width: Width, index: Int) {
+  require -(1 << (width - 1)) <= m <= n < 1 << (width - 1), 0 <= index < width
+
+  claim (wrapped(m, width) >> index == wrapped(n, width) >> index) == (m >> index == n >> index)
+
+  signed_wraps(m, width)
+  signed_wraps(n, width)
+}
+
+proof fn leading_bits_are_known(width: Width, low: Int, high: Int, z: u64, index: Int) {
+  require Int.min_value() <= low <= high <= Int.max_value(), 0 <= index < width
+  require leading_bits(width, low, high).allows(z), low >> index == high >> index
+
+  claim z >> index == wrapped(low, width) >> index
+
+  prove (u64.wrap(low) ^ u64.wrap(high)) >> index == 0
+  prove low_bits(u64.wrap(low) ^ u64.wrap(high)) >> index == 0
+
+  signed_wraps(low, width)
+  spec unknowns = low_bits(u64.wrap(low) ^ u64.wrap(high))
+  blurred_agrees(width, u64.wrap(low), unknowns, z)
+  high_bits_agree(z, wrapped(low, width), unknowns, index)
+}
+
+proof fn high_bits_agree(x: u64, y: u64, unknowns: u64, index: Int) {
+  require 0 <= index < 64, agree(x, y, unknowns), unknowns >> index == 0
+
+  claim x >> index == y >> index
+}

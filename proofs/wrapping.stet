@@ -55,6 +55,12 @@ proof fn blurred_allows(width: Width, value: u64, unknowns: u64, x: u64) {
   claim blurred(width, value, unknowns).allows(x & all_ones(width))
 }
 
+proof fn blurred_agrees(width: Width, value: u64, unknowns: u64, x: u64) {
+  require blurred(width, value, unknowns).allows(x)
+
+  claim agree(x, value & all_ones(width), unknowns)
+}
+
 proof fn blurred_bit(width: Width, value: u64, unknowns: u64, x: u64, index: Int) {
   require blurred(width, value, unknowns).allows(x), 0 <= index < width
 
