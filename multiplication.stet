@@ -12,10 +12,13 @@ pub fn KnownBits.multiply(self, other: KnownBits) -> KnownBits {
   }
 
   claim if @unknowns() | other.unknowns() == 0 { result.unknowns() == 0 }
+
+  // precision.stet says what this means for a caller.
   claim every z: u64 {
     if result.allows(z) { @range_multiply(other).allows(z) }
   }
 
+  // The operands' known ones give one real product, so the three parts never contradict each other.
   prove @allows(@ones) and other.allows(other.ones)
   prove @range_multiply(other).allows(wrapped(@ones * other.ones, @width))
 
@@ -26,8 +29,6 @@ pub fn KnownBits.multiply(self, other: KnownBits) -> KnownBits {
     return blurred(@width, @ones *% other.ones, 0)
   }
 
-  prove @long_multiply(other).allows(@ones *% other.ones)
-  prove other.long_multiply(self).allows(@ones *% other.ones)
   total = @long_multiply(other).meet(other.long_multiply(self))
 
   // The steps can overestimate how far a carry gets, so that 8 bits times 8 would seem to need 17.
@@ -38,15 +39,11 @@ pub fn KnownBits.multiply(self, other: KnownBits) -> KnownBits {
   } by {
     parts_are_allowed(self, x)
     parts_are_allowed(other, y)
-    prove x *% y == y *% x
-    prove total.allows(x *% y)
 
     // The mask clears no bit that a product can have.
     prove (x *% y) & ~possible == 0
-    product_wraps(x, y, @width)
   }
 
-  prove answer.allows(wrapped(@ones * other.ones, @width))
   answer.meet(@range_multiply(other))
 }
 
@@ -78,9 +75,8 @@ fn KnownBits.range_multiply(self, other: KnownBits) -> KnownBits {
   prove every x: u64, y: u64 {
     if @allows(x) and other.allows(y) { answer.allows(wrapped(x * y, @width)) }
   } by {
-    spec product = signed(x, @width) * signed(y, @width)
-    prove least <= product <= greatest
-    prove answer.allows(wrapped(product, @width))
+    // The answer allows the signed product, which wraps to the same bits as the unsigned one.
+    prove answer.allows(wrapped(signed(x, @width) * signed(y, @width), @width))
     signs_wrap_away(x, y, @width)
   }
 
@@ -125,12 +121,6 @@ fn leading_bits(width: Width, least: Int, greatest: Int) -> KnownBits {
   } by {
     range_shares_leading_bits(least, n, greatest)
     signed_wraps(n, width)
-    blurred_allows(
-      width,
-      u64.wrap(least),
-      low_bits(u64.wrap(least) ^ u64.wrap(greatest)),
-      u64.wrap(n),
-    )
   }
 
   blurred(width, u64.wrap(least), low_bits(u64.wrap(least) ^ u64.wrap(greatest)))

@@ -121,7 +121,6 @@ pub proof fn multiply_keeps_leading_bits(
   product_range_is_tight(a, b, least, greatest)
   if a.product_range(b) is some((low, high)) {
     prove a.range_multiply(b) == leading_bits(width, low, high)
-    prove a.range_multiply(b).allows(z)
     if wrapped(least, width) >> index == wrapped(greatest, width) >> index {
       inner_range_shares_more(width, least, low, high, greatest, z, index)
     }

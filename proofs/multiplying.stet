@@ -68,6 +68,7 @@ proof fn product_range_is_tight(a: KnownBits, b: KnownBits, least: Int, greatest
 
   claim a.product_range(b) is some((low, high)) and least <= low <= high <= greatest
 
+  // The signed bounds are allowed integers, so each of the four is a real product.
   prove least <= a.signed_min() * b.signed_min() <= greatest
   prove least <= a.signed_min() * b.signed_max() <= greatest
   prove least <= a.signed_max() * b.signed_min() <= greatest
