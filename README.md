@@ -49,9 +49,9 @@ width, so -1 in 8 bits is 255. Only `signed_min()` and `signed_max()` return an 
 - **Operands are taken to be independent.** `a.bit_xor(a)` isn't known to be zero, since two values that
   know the same may be different integers. `a == b` says whether they know the same, and
   `a.compare(:equal, b)` whether the integers are equal.
-- **A product is the same in either order, and keeps its sign if it can't overflow.** Read both operands as
-  signed. If the least and the greatest product fit the width, the answer knows all the leading bits that
-  those two share. So `111111??` (-4 to -1) times itself, which is 1 to 16, is `000?????`.
+- **A product is the same in either order, and keeps a fixed sign if it can't overflow.** Read both
+  operands as signed. If the least and the greatest product fit the width, the answer knows all the leading
+  bits that those two share. So `111111??` (-4 to -1) times itself, which is 1 to 16, is `000?????`.
 - **Multiplication may leave other fixed bits unknown.**
   - A product that can overflow may miss all of them. `01111?` times `1111?1` always starts with `100`, but
     no bit is known.
