@@ -19,7 +19,14 @@ None.
    it's fixed, however wide the integers are.
 8. Swapping a product's operands never changes what's known about it.
 9. When a signed product can't overflow, I know every leading bit that its least and greatest values share.
+10. Learning from a fact never rules out integers that fit it, and never calls it impossible when some do.
+    A fact is a second value for the same integer, a comparison's outcome or an operation's result. Integers
+    fit it if the operands allow them and it's true of them.
+11. When no integers fit a fact, I'm told that it's impossible. That's an ordinary answer. A width that's
+    wrong for the operation is refused as in rule 6, and is never called impossible.
+12. Otherwise I learn every bit that's the same in all the integers that fit, however wide they are.
 
 ## Other rules
 - A product knows every bit that long multiplication finds, with either operand first. The tests'
   `long_product` spells that method out.
+- Learning from a fact takes microseconds at most, even with all 64 bits unknown.
