@@ -25,6 +25,16 @@ test "operands of different widths are refused" {
   }
 }
 
+test "a fact whose widths differ is refused, and isn't called impossible" {
+  a = KnownBits.constant(each(1..=64), 0)
+  sim.allow_panics(63)
+  for width in 1..=64 {
+    b = KnownBits.constant(width, 1)
+    differ = a.width != b.width
+    expect panics(() => { _ = a.combine(b) }) == differ
+  }
+}
+
 test "extending to fewer bits and truncating to more are refused" {
   known = KnownBits.unknown(each(1..=64))
   sim.allow_panics(2 * 63)

@@ -124,3 +124,28 @@ pub fn shared_leading_bits(width: Width, numbers: [i128]) -> KnownBits {
   (leading, _) = digits.cut('?')
   bits(leading.pad_end(width, '?'))
 }
+
+// Returns all that a fact says about an operand, by trying it on every integer.
+pub fn best_operand(a: KnownBits, fact: fn(u64) -> Bool) -> KnownBits? {
+  fitting = members(a).filter(x => fact(x))
+  if fitting.is_empty() { none } else { shared_bits(a.width, fitting) }
+}
+
+// Returns a value that allows x, and has at most `count` unknown bits, so that its integers can be
+// listed at any width. The highest and the lowest bit are often among them.
+pub fn near(edit rng: Rng, x: u64, width: Width, count: Int = 4) -> KnownBits {
+  var shown = wrap(-1, width)
+  for _ in 0..rng.below(count + 1) {
+    shown &= ~(u64(1) << [0, width - 1, rng.below(width), rng.below(width)][rng.below(4)])
+  }
+
+  KnownBits.from_masks(width, zeros: shown & ~x, ones: shown & x)
+}
+
+// Returns an integer that often has long runs of one digit.
+pub fn random_integer(edit rng: Rng, width: Width) -> u64 { random_value(edit rng, width).ones }
+
+// Returns x, or now and then x with one bit flipped, which often makes a fact just impossible.
+pub fn nudged(edit rng: Rng, x: u64, width: Width) -> u64 {
+  if rng.below(3) == 0 { x ^ (u64(1) << rng.below(width)) } else { x }
+}

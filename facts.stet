@@ -1,0 +1,18 @@
+// Learns about integers from one more fact. Integers *fit* a fact if the operands allow them and
+// it's true of them. `combine`, `assume` and each `infer_` call return none if no integers fit, and
+// otherwise just the bits that are the same in all that do.
+part of knownbits
+
+// Returns what's known of an integer that both values describe, or none if that's impossible.
+pub fn KnownBits.combine(self, other: KnownBits) -> KnownBits? {
+  require @width == other.width
+
+  @with_bits(zeros: other.zeros(), ones: other.ones)
+}
+
+// Adds more known bits, or returns none if any bit would then be both zero and one.
+fn KnownBits.with_bits(self, zeros: u64, ones: u64) -> KnownBits? {
+  (least, greatest) = (@ones | ones, @maybe_ones & ~zeros)
+  if least & ~greatest != 0 { return none }
+  KnownBits { width: @width, ones: least, maybe_ones: greatest }
+}
