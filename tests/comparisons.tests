@@ -1,5 +1,5 @@
 import knownbits { Comparison, Truth, Width }
-import ./model { Sample, bits, every_value, members, to_signed }
+import ./model { Sample, bits, every_value, is_true, members }
 
 expect bits("0???").compare(:unsigned_less, bits("1???")) == :yes
 expect bits("0???").compare(:signed_less, bits("1???")) == :no
@@ -9,22 +9,6 @@ expect bits("000?").compare(:unsigned_less, bits("0001")) == :unknown
 
 // Two values that know the same may still be different integers.
 expect bits("?").compare(:equal, bits("?")) == :unknown
-
-fn is_true(x: u64, comparison: Comparison, y: u64, width: Width) -> Bool {
-  (signed_x, signed_y) = (to_signed(x, width), to_signed(y, width))
-  match comparison {
-    :equal => x == y
-    :not_equal => x != y
-    :unsigned_less => x < y
-    :unsigned_at_most => x <= y
-    :unsigned_greater => x > y
-    :unsigned_at_least => x >= y
-    :signed_less => signed_x < signed_y
-    :signed_at_most => signed_x <= signed_y
-    :signed_greater => signed_x > signed_y
-    :signed_at_least => signed_x >= signed_y
-  }
-}
 
 test "a comparison of narrow operands is unknown only if it can go either way" {
   (width, comparison) = (each(1..=3), each(Comparison.all))

@@ -27,11 +27,13 @@ test "operands of different widths are refused" {
 
 test "a fact whose widths differ is refused, and isn't called impossible" {
   a = KnownBits.constant(each(1..=64), 0)
-  sim.allow_panics(63)
+  sim.allow_panics(3 * 63)
   for width in 1..=64 {
     b = KnownBits.constant(width, 1)
     differ = a.width != b.width
     expect panics(() => { _ = a.combine(b) }) == differ
+    expect panics(() => { _ = a.assume(:unsigned_greater, b, true) }) == differ
+    expect panics(() => { _ = a.assume(:signed_less, b, false) }) == differ
   }
 }
 

@@ -1,6 +1,6 @@
 // What the tests compare the package with. It treats a KnownBits as a plain list of the integers
 // that it allows, and never calls the package's operations.
-import knownbits { KnownBits, Width }
+import knownbits { Comparison, KnownBits, Width }
 import random { Rng }
 
 pub fn bits(digits: Str) -> KnownBits { KnownBits.parse(digits) }
@@ -93,6 +93,22 @@ pub fn to_signed(x: u64, width: Width) -> i128 {
   if i128(x) * 2 < modulus(width) { x } else { i128(x) - modulus(width) }
 }
 
+pub fn is_true(x: u64, comparison: Comparison, y: u64, width: Width) -> Bool {
+  (signed_x, signed_y) = (to_signed(x, width), to_signed(y, width))
+  match comparison {
+    :equal => x == y
+    :not_equal => x != y
+    :unsigned_less => x < y
+    :unsigned_at_most => x <= y
+    :unsigned_greater => x > y
+    :unsigned_at_least => x >= y
+    :signed_less => signed_x < signed_y
+    :signed_at_most => signed_x <= signed_y
+    :signed_greater => signed_x > signed_y
+    :signed_at_least => signed_x >= signed_y
+  }
+}
+
 // Returns the best possible answer for a + b, or for a - b if `sign` is -1. It works a column at a
 // time as on paper, and keeps every carry that can happen, so it's quick at any width.
 pub fn column_sum(a: KnownBits, b: KnownBits, sign: Int = 1) -> KnownBits {
@@ -129,6 +145,43 @@ pub fn shared_leading_bits(width: Width, numbers: [i128]) -> KnownBits {
 pub fn best_operand(a: KnownBits, fact: fn(u64) -> Bool) -> KnownBits? {
   fitting = members(a).filter(x => fact(x))
   if fitting.is_empty() { none } else { shared_bits(a.width, fitting) }
+}
+
+// Returns all that a fact says about two operands, by trying it on every pair of integers.
+pub fn best_operands(
+  a: KnownBits,
+  b: KnownBits,
+  fact: fn(u64, u64) -> Bool,
+) -> (KnownBits, KnownBits)? {
+  (xs, ys) = (members(a), members(b))
+  left = try best_operand(a, x => ys.any(y => fact(x, y)))
+  (left, try best_operand(b, y => xs.any(x => fact(x, y))))
+}
+
+// Returns the best answer for operands with too many integers to list. `can_fit` only has to say
+// whether any pair fits, and is asked again with each unknown bit made zero and made one.
+pub fn probe_operands(
+  a: KnownBits,
+  b: KnownBits,
+  can_fit: fn(KnownBits, KnownBits) -> Bool,
+) -> (KnownBits, KnownBits)? {
+  if not can_fit(a, b) { return none }
+  (probe(a, left => can_fit(left, b)), probe(b, right => can_fit(a, right)))
+}
+
+fn probe(known: KnownBits, can_fit: fn(KnownBits) -> Bool) -> KnownBits {
+  var zeros = known.zeros(), ones = known.ones
+  for index in 0..known.width {
+    if known.bit(index) != :unknown { continue }
+    place = u64(1) << index
+    if not can_fit(KnownBits.from_masks(known.width, zeros, ones + place)) {
+      zeros += place
+    } else if not can_fit(KnownBits.from_masks(known.width, zeros + place, ones)) {
+      ones += place
+    }
+  }
+
+  KnownBits.from_masks(known.width, zeros, ones)
 }
 
 // Returns a value that allows x, and has at most `count` unknown bits, so that its integers can be
