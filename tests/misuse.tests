@@ -27,13 +27,23 @@ test "operands of different widths are refused" {
 
 test "a fact whose widths differ is refused, and isn't called impossible" {
   a = KnownBits.constant(each(1..=64), 0)
-  sim.allow_panics(3 * 63)
+  sim.allow_panics(12 * 63)
   for width in 1..=64 {
     b = KnownBits.constant(width, 1)
     differ = a.width != b.width
     expect panics(() => { _ = a.combine(b) }) == differ
     expect panics(() => { _ = a.assume(:unsigned_greater, b, true) }) == differ
     expect panics(() => { _ = a.assume(:signed_less, b, false) }) == differ
+    expect panics(() => { _ = a.infer_bit_not(b) }) == differ
+    for (other, output) in [(a, b), (b, a)] {
+      expect panics(() => { _ = a.infer_bit_and(other, output) }) == differ
+      expect panics(() => { _ = a.infer_bit_or(other, output) }) == differ
+      expect panics(() => { _ = a.infer_bit_xor(other, output) }) == differ
+    }
+
+    expect panics(() => { _ = a.infer_zero_extend(b) }) == (width < a.width)
+    expect panics(() => { _ = a.infer_sign_extend(b) }) == (width < a.width)
+    expect panics(() => { _ = a.infer_truncate(b) }) == (width > a.width)
   }
 }
 
