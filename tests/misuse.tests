@@ -27,7 +27,7 @@ test "operands of different widths are refused" {
 
 test "a fact whose widths differ is refused, and isn't called impossible" {
   a = KnownBits.constant(each(1..=64), 0)
-  sim.allow_panics(12 * 63)
+  sim.allow_panics(14 * 63)
   for width in 1..=64 {
     b = KnownBits.constant(width, 1)
     differ = a.width != b.width
@@ -39,8 +39,17 @@ test "a fact whose widths differ is refused, and isn't called impossible" {
       expect panics(() => { _ = a.infer_bit_and(other, output) }) == differ
       expect panics(() => { _ = a.infer_bit_or(other, output) }) == differ
       expect panics(() => { _ = a.infer_bit_xor(other, output) }) == differ
+      expect panics(() => { _ = a.infer_add(other, output) }) == differ
+      expect panics(() => { _ = a.infer_subtract(other, output) }) == differ
     }
+  }
+}
 
+test "a result that's too narrow for an extension, or too wide for a truncation, is refused" {
+  a = KnownBits.constant(each(1..=64), 0)
+  sim.allow_panics(2 * 63)
+  for width in 1..=64 {
+    b = KnownBits.constant(width, 1)
     expect panics(() => { _ = a.infer_zero_extend(b) }) == (width < a.width)
     expect panics(() => { _ = a.infer_sign_extend(b) }) == (width < a.width)
     expect panics(() => { _ = a.infer_truncate(b) }) == (width > a.width)
