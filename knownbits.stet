@@ -9,7 +9,7 @@ must not panic
 must terminate
 
 part notation, join, logic, arithmetic, bounds, comparisons, shifts, multiplication, widths
-part facts, assuming, inferring, inferring_sums
+part facts, assuming, inferring, inferring_sums, inferring_shifts
 part precision
 part proofs/wrapping, proofs/shifting, proofs/shift_precision, proofs/multiplying
 

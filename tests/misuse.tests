@@ -45,6 +45,17 @@ test "a fact whose widths differ is refused, and isn't called impossible" {
   }
 }
 
+test "a shift's result has to have the value's width, whatever the amount's is" {
+  a = KnownBits.constant(each(1..=64), 0)
+  sim.allow_panics(2 * 63)
+  for width in 1..=64 {
+    b = KnownBits.constant(width, 1)
+    expect panics(() => { _ = a.infer_shift(:left, a, b) }) == (width != a.width)
+    expect panics(() => { _ = a.infer_shift_by(:left, 0, b) }) == (width != a.width)
+    expect not panics(() => { _ = a.infer_shift(:left, b, a) })
+  }
+}
+
 test "a result that's too narrow for an extension, or too wide for a truncation, is refused" {
   a = KnownBits.constant(each(1..=64), 0)
   sim.allow_panics(2 * 63)

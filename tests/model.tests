@@ -1,6 +1,6 @@
 // What the tests compare the package with. It treats a KnownBits as a plain list of the integers
 // that it allows, and never calls the package's operations.
-import knownbits { Comparison, KnownBits, Width }
+import knownbits { Comparison, KnownBits, Shift, Width }
 import random { Rng }
 
 pub fn bits(digits: Str) -> KnownBits { KnownBits.parse(digits) }
@@ -107,6 +107,16 @@ pub fn is_true(x: u64, comparison: Comparison, y: u64, width: Width) -> Bool {
     :signed_greater => signed_x > signed_y
     :signed_at_least => signed_x >= signed_y
   }
+}
+
+// Shifts one place at a time. After `width` places nothing changes any more.
+pub fn slow_shift(x: u64, kind: Shift, count: u64, width: Width) -> u64 {
+  var n = if kind == :right_signed { to_signed(x, width) } else { i128(x) }
+  for _ in 0..min(count, u64(width)) {
+    n = if kind == :left { wrap(n * 2, width) } else { n >> 1 }
+  }
+
+  wrap(n, width)
 }
 
 // Returns the best possible answer for a + b, or for a - b if `sign` is -1. It works a column at a

@@ -1,22 +1,12 @@
 import knownbits { KnownBits, Shift, Width }
 import random
 import ./model {
-  Sample, best_answer, bits, every_value, extremes, random_value, shared_bits, to_signed, wrap,
+  Sample, best_answer, bits, every_value, extremes, random_value, shared_bits, slow_shift,
 }
 
 expect bits("00000011").shift(:left, bits("?0")) == bits("0000????")
 expect bits("1?000000").shift(:right_unsigned, bits("1?")) == bits("00???000")
 expect bits("10000000").shift(:right_signed, bits("1?")) == bits("111?0000")
-
-// Shifts one place at a time. After `width` places nothing changes any more.
-fn slow_shift(x: u64, kind: Shift, count: u64, width: Width) -> u64 {
-  var n = if kind == :right_signed { to_signed(x, width) } else { i128(x) }
-  for _ in 0..min(count, u64(width)) {
-    n = if kind == :left { wrap(n * 2, width) } else { n >> 1 }
-  }
-
-  wrap(n, width)
-}
 
 test "shifts are the best possible for every narrow value and amount" {
   (width, amount_width, kind) = (each(1..=4), each(1..=3), each(Shift.all))
