@@ -1,4 +1,4 @@
-// Three small uses of the package: two from a compiler, and one from a circuit tool.
+// Four small uses of the package: three from a compiler, and one from a circuit tool.
 import knownbits { KnownBits }
 
 // `x & mask` does nothing if each bit that it clears is already known to be zero.
@@ -29,6 +29,27 @@ fn analyze_loop() {
   Console.print("  Is it ever 64? {offset.compare(:equal, KnownBits.constant(16, 64)).name}")
 }
 
+// Analyzes a loop that starts at 0 and adds 4 while it's under 100. Assuming the loop's condition
+// in each round is what keeps the counter's high bits known.
+fn analyze_bounded_loop() {
+  (step, limit) = (KnownBits.constant(32, 4), KnownBits.constant(32, 100))
+  var counter = KnownBits.constant(32, 0)
+  while counter.assume(:unsigned_less, limit, true) is some((inside, _)) {
+    next = counter.join(inside.add(step))
+    if next == counter {
+      is_small = inside.compare(:unsigned_less, KnownBits.constant(32, 128))
+      Console.print("A counter that grows by 4 while it's under 100 is {counter}")
+      Console.print("  Inside the loop it's {inside}")
+      Console.print("  Is it under 128 there? {is_small.name}")
+      return
+    }
+
+    counter = next
+  }
+
+  Console.print("The loop's body is dead")
+}
+
 // A selector's low wire is tied to 0, so half of a decoder's outputs can never turn on.
 fn find_stuck_wires() {
   selector = KnownBits.parse("??0")
@@ -44,5 +65,6 @@ fn find_stuck_wires() {
 fn main() {
   check_masks()
   analyze_loop()
+  analyze_bounded_loop()
   find_stuck_wires()
 }
