@@ -10,8 +10,9 @@ must terminate
 
 part notation, join, logic, arithmetic, bounds, comparisons, shifts, multiplication, widths
 part facts, assuming, inferring, inferring_sums, inferring_shifts
-part precision
+part precision, best_answers
 part proofs/wrapping, proofs/shifting, proofs/shift_precision, proofs/multiplying
+part proofs/facts
 
 pub type Width = Int where 1 <= it <= 64
 

@@ -1,0 +1,83 @@
+// Lemmas for showing that an answer is the best one, whatever the fact is.
+part of knownbits
+
+proof fn is_example(a: KnownBits, fact: fn(u64) -> Bool, x: u64, index: Int) {
+  require a.allows(x), fact(x)
+
+  claim has_example(a, fact, index, has_bit(x, index))
+}
+
+// An answer is the best if it allows just the integers that fit.
+proof fn exact_is_best(answer: KnownBits?, a: KnownBits, fact: fn(u64) -> Bool) {
+  require every x: u64 { permits(answer, x) == (a.allows(x) and fact(x)) }
+  require if answer is some(known) { known.width == a.width }
+
+  claim is_best(answer, a, fact)
+
+  if answer is some(known) {
+    prove every z: u64, index: Int {
+      if known.allows(z) { has_example(a, fact, index, has_bit(z, index)) }
+    } by {
+      prove permits(answer, z)
+      is_example(a, fact, z, index)
+    }
+  }
+}
+
+// That's so for `with_bits`, if the fact just says that some bits are zero and others are one.
+proof fn masks_are_best(a: KnownBits, zeros: u64, ones: u64, fact: fn(u64) -> Bool) {
+  require every x: u64 {
+    if a.allows(x) { fact(x) == has_bits(x, zeros, ones) }
+  }
+
+  claim is_best(a.with_bits(zeros, ones), a, fact)
+
+  exact_is_best(a.with_bits(zeros, ones), a, fact)
+}
+
+proof fn not_has_bits(a: KnownBits, output: KnownBits, x: u64) {
+  require a.width == output.width, a.allows(x)
+
+  spec flipped = output.bit_not()
+  claim output.allows(complement(x, a.width)) == has_bits(x, flipped.zeros(), flipped.ones) by bits
+}
+
+proof fn zero_extension_has_bits(a: KnownBits, output: KnownBits, x: u64) {
+  require output.width >= a.width, a.allows(x)
+
+  claim output.allows(x) == has_bits(x, output.zeros(), output.ones)
+
+  allowed_fits(a, x)
+  prove fits(x, output.width)
+}
+
+proof fn truncation_has_bits(output: KnownBits, x: u64) {
+  claim output.allows(wrapped(x, output.width)) == has_bits(x, output.zeros(), output.ones)
+
+  sum_wraps(x, 0, output.width)
+  masked_has_bits(output, x)
+}
+
+proof fn masked_has_bits(output: KnownBits, x: u64) {
+  claim output.allows(x & all_ones(output.width))
+    == has_bits(x, output.zeros(), output.ones) by bits
+}
+
+proof fn folding_has_bits(x: u64, width: Width, zeros: u64, ones: u64) {
+  require x <= all_ones(width)
+
+  claim has_bits(u64.wrap(sign_extended(x, width)), zeros, ones)
+    == has_bits(x, fold_into_sign(zeros, width), fold_into_sign(ones, width)) by bits
+}
+
+proof fn sign_extension_has_bits(a: KnownBits, output: KnownBits, x: u64) {
+  require a.allows(x)
+
+  claim output.allows(wrapped(signed(x, a.width), output.width))
+    == has_bits(x, fold_into_sign(output.zeros(), a.width), fold_into_sign(output.ones, a.width))
+
+  allowed_fits(a, x)
+  signed_wraps(sign_extended(x, a.width), output.width)
+  masked_has_bits(output, u64.wrap(sign_extended(x, a.width)))
+  folding_has_bits(x, a.width, output.zeros(), output.ones)
+}
