@@ -127,3 +127,133 @@ pub proof fn infer_truncate_is_best(a: KnownBits, output: KnownBits) {
 
   masks_are_best(a, output.zeros(), output.ones, x => output.allows(wrapped(x, output.width)))
 }
+
+pub proof fn infer_and_is_best(a: KnownBits, b: KnownBits, output: KnownBits) {
+  require a.width == b.width, a.width == output.width
+
+  spec answer = a.infer_bit_and(b, output)
+  claim are_best(answer, a, b, (x, y) => output.allows(x & y))
+
+  prove every x: u64, y: u64 {
+    if a.allows(x) and b.allows(y) and output.allows(x & y) {
+      permits(left_of(answer), x) and permits(right_of(answer), y)
+    }
+  } by {
+    and_keeps(b, output, x, y)
+    and_keeps(a, output, y, x)
+  }
+
+  if answer is some((left, right)) {
+    prove permits(left_of(answer), left.ones) and permits(right_of(answer), right.ones)
+    prove output.ones & ~a.maybe_ones == 0 and output.ones & ~b.maybe_ones == 0
+  }
+
+  prove every x: u64 {
+    if permits(left_of(answer), x) {
+      a.allows(x) and fits_left(b, (p, q) => output.allows(p & q), x)
+    }
+  } by {
+    and_partner(b, output, x)
+    are_partners(a, b, (p, q) => output.allows(p & q), x, b.ones | output.ones)
+  }
+
+  prove every y: u64 {
+    if permits(right_of(answer), y) {
+      b.allows(y) and fits_right(a, (p, q) => output.allows(p & q), y)
+    }
+  } by {
+    and_partner(a, output, y)
+    are_partners(a, b, (p, q) => output.allows(p & q), a.ones | output.ones, y)
+  }
+
+  exact_are_best(answer, a, b, (x, y) => output.allows(x & y))
+}
+
+pub proof fn infer_or_is_best(a: KnownBits, b: KnownBits, output: KnownBits) {
+  require a.width == b.width, a.width == output.width
+
+  spec answer = a.infer_bit_or(b, output)
+  claim are_best(answer, a, b, (x, y) => output.allows(x | y))
+
+  prove every x: u64, y: u64 {
+    if a.allows(x) and b.allows(y) and output.allows(x | y) {
+      permits(left_of(answer), x) and permits(right_of(answer), y)
+    }
+  } by {
+    or_keeps(b, output, x, y)
+    or_keeps(a, output, y, x)
+  }
+
+  if answer is some((left, right)) {
+    prove permits(left_of(answer), left.ones) and permits(right_of(answer), right.ones)
+    prove output.zeros() & a.ones == 0 and output.zeros() & b.ones == 0
+  }
+
+  prove every x: u64 {
+    if permits(left_of(answer), x) {
+      a.allows(x) and fits_left(b, (p, q) => output.allows(p | q), x)
+    }
+  } by {
+    or_partner(a, b, output, x)
+    are_partners(a, b, (p, q) => output.allows(p | q), x, b.maybe_ones & output.maybe_ones)
+  }
+
+  prove every y: u64 {
+    if permits(right_of(answer), y) {
+      b.allows(y) and fits_right(a, (p, q) => output.allows(p | q), y)
+    }
+  } by {
+    or_partner(b, a, output, y)
+    are_partners(a, b, (p, q) => output.allows(p | q), a.maybe_ones & output.maybe_ones, y)
+  }
+
+  exact_are_best(answer, a, b, (x, y) => output.allows(x | y))
+}
+
+pub proof fn infer_xor_is_best(a: KnownBits, b: KnownBits, output: KnownBits) {
+  require a.width == b.width, a.width == output.width
+
+  spec answer = a.infer_bit_xor(b, output)
+  claim are_best(answer, a, b, (x, y) => output.allows(x ^ y))
+
+  prove every x: u64, y: u64 {
+    if a.allows(x) and b.allows(y) and output.allows(x ^ y) {
+      permits(left_of(answer), x) and permits(right_of(answer), y)
+    }
+  } by {
+    xor_keeps(b, output, x, y)
+    xor_keeps(a, output, y, x)
+  }
+
+  prove every x: u64 {
+    if permits(left_of(answer), x) {
+      a.allows(x) and fits_left(b, (p, q) => output.allows(p ^ q), x)
+    }
+  } by {
+    xor_partner(b, output, x)
+    are_partners(
+      a,
+      b,
+      (p, q) => output.allows(p ^ q),
+      x,
+      b.ones | ((x ^ output.ones) & b.unknowns()),
+    )
+  }
+
+  prove every y: u64 {
+    if permits(right_of(answer), y) {
+      b.allows(y) and fits_right(a, (p, q) => output.allows(p ^ q), y)
+    }
+  } by {
+    xor_partner(a, output, y)
+    are_partners(
+      a,
+      b,
+      (p, q) => output.allows(p ^ q),
+      a.ones | ((y ^ output.ones) & a.unknowns()),
+      y,
+    )
+  }
+
+  exact_are_best(answer, a, b, (x, y) => output.allows(x ^ y))
+}

@@ -7,6 +7,9 @@ part of knownbits
 pub fn KnownBits.combine(self, other: KnownBits) -> KnownBits? {
   require @width == other.width
 
+  claim if result is some(known) { known.width == @width }
+  claim every x: u64 { permits(result, x) == (@allows(x) and other.allows(x)) }
+
   @with_bits(zeros: other.zeros(), ones: other.ones)
 }
 

@@ -81,3 +81,43 @@ proof fn sign_extension_has_bits(a: KnownBits, output: KnownBits, x: u64) {
   masked_has_bits(output, u64.wrap(sign_extended(x, a.width)))
   folding_has_bits(x, a.width, output.zeros(), output.ones)
 }
+
+spec fn both(left: KnownBits?, right: KnownBits?) -> (KnownBits, KnownBits)? {
+  if left is some(a) and right is some(b) { (a, b) } else { none }
+}
+
+proof fn are_partners(a: KnownBits, b: KnownBits, fact: fn(u64, u64) -> Bool, x: u64, y: u64) {
+  require a.allows(x), b.allows(y), fact(x, y)
+
+  claim fits_left(b, fact, x) and fits_right(a, fact, y)
+}
+
+// An answer is the best if it keeps each pair that fits, and each integer that it keeps has a
+// partner.
+proof fn exact_are_best(
+  answer: (KnownBits, KnownBits)?,
+  a: KnownBits,
+  b: KnownBits,
+  fact: fn(u64, u64) -> Bool,
+) {
+  require every x: u64, y: u64 {
+    if a.allows(x) and b.allows(y) and fact(x, y) {
+      permits(left_of(answer), x) and permits(right_of(answer), y)
+    }
+  }
+
+  require every x: u64 {
+    if permits(left_of(answer), x) { a.allows(x) and fits_left(b, fact, x) }
+  }
+
+  require every y: u64 {
+    if permits(right_of(answer), y) { b.allows(y) and fits_right(a, fact, y) }
+  }
+
+  require if answer is some((left, right)) { left.width == a.width and right.width == b.width }
+
+  claim are_best(answer, a, b, fact)
+
+  exact_is_best(left_of(answer), a, x => fits_left(b, fact, x))
+  exact_is_best(right_of(answer), b, y => fits_right(a, fact, y))
+}
