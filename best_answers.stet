@@ -257,3 +257,24 @@ pub proof fn infer_xor_is_best(a: KnownBits, b: KnownBits, output: KnownBits) {
 
   exact_are_best(answer, a, b, (x, y) => output.allows(x ^ y))
 }
+
+pub proof fn assume_is_best(a: KnownBits, comparison: Comparison, b: KnownBits, outcome: Bool) {
+  require a.width == b.width
+
+  claim are_best(
+    a.assume(comparison, b, outcome),
+    a,
+    b,
+    (x, y) => holds(x, comparison, y, a.width) == outcome,
+  )
+
+  spec true_one = if outcome { comparison } else { negation(comparison) }
+  true_comparison_is_best(a, true_one, b)
+  reworded_are_best(
+    a.assume(true_one, b, true),
+    a,
+    b,
+    (x, y) => holds(x, true_one, y, a.width),
+    (x, y) => holds(x, comparison, y, a.width) == outcome,
+  )
+}

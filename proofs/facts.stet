@@ -121,3 +121,79 @@ proof fn exact_are_best(
   exact_is_best(left_of(answer), a, x => fits_left(b, fact, x))
   exact_is_best(right_of(answer), b, y => fits_right(a, fact, y))
 }
+
+// Each operand can be worked out by itself, since if one has no integers that fit, nor has the
+// other.
+proof fn sides_are_best(
+  left: KnownBits?,
+  right: KnownBits?,
+  a: KnownBits,
+  b: KnownBits,
+  fact: fn(u64, u64) -> Bool,
+) {
+  require is_best(left, a, x => fits_left(b, fact, x)),
+    is_best(right, b, y => fits_right(a, fact, y))
+
+  claim are_best(both(left, right), a, b, fact)
+
+  prove every x: u64, y: u64 {
+    if a.allows(x) and b.allows(y) and fact(x, y) { permits(left, x) and permits(right, y) }
+  } by {
+    are_partners(a, b, fact, x, y)
+  }
+}
+
+// Only the integers that fit matter, and not how the fact is worded.
+proof fn reworded_is_best(
+  answer: KnownBits?,
+  a: KnownBits,
+  given: fn(u64) -> Bool,
+  fact: fn(u64) -> Bool,
+) {
+  require is_best(answer, a, given)
+  require every x: u64 {
+    if a.allows(x) { fact(x) == given(x) }
+  }
+
+  claim is_best(answer, a, fact)
+
+  prove every index: Int, is_one: Bool {
+    if has_example(a, given, index, is_one) { has_example(a, fact, index, is_one) }
+  }
+}
+
+proof fn reworded_are_best(
+  answer: (KnownBits, KnownBits)?,
+  a: KnownBits,
+  b: KnownBits,
+  given: fn(u64, u64) -> Bool,
+  fact: fn(u64, u64) -> Bool,
+) {
+  require are_best(answer, a, b, given)
+  require every x: u64, y: u64 {
+    if a.allows(x) and b.allows(y) { fact(x, y) == given(x, y) }
+  }
+
+  claim are_best(answer, a, b, fact)
+
+  reworded_is_best(left_of(answer), a, x => fits_left(b, given, x), x => fits_left(b, fact, x))
+  reworded_is_best(right_of(answer), b, y => fits_right(a, given, y), y => fits_right(a, fact, y))
+}
+
+proof fn swapped_are_best(
+  answer: (KnownBits, KnownBits)?,
+  a: KnownBits,
+  b: KnownBits,
+  given: fn(u64, u64) -> Bool,
+  fact: fn(u64, u64) -> Bool,
+) {
+  require are_best(answer, b, a, given)
+  require every x: u64, y: u64 {
+    if a.allows(x) and b.allows(y) { fact(x, y) == given(y, x) }
+  }
+
+  claim are_best(swapped(answer), a, b, fact)
+
+  reworded_is_best(right_of(answer), a, x => fits_right(b, given, x), x => fits_left(b, fact, x))
+  reworded_is_best(left_of(answer), b, y => fits_left(a, given, y), y => fits_right(a, fact, y))
+}
