@@ -278,3 +278,63 @@ pub proof fn assume_is_best(a: KnownBits, comparison: Comparison, b: KnownBits, 
     (x, y) => holds(x, comparison, y, a.width) == outcome,
   )
 }
+
+pub proof fn infer_add_is_best(a: KnownBits, b: KnownBits, output: KnownBits) {
+  require a.width == b.width, a.width == output.width
+
+  claim are_best(a.infer_add(b, output), a, b, (x, y) => output.allows(wrapped(x + y, a.width)))
+
+  spec (left, right) = (a.as_addend(b, output), b.as_addend(a, output))
+  addend_is_best(a, b, output)
+  addend_is_best(b, a, output)
+  reworded_is_best(
+    left,
+    a,
+    x => is_addend(b, output, x),
+    x => fits_left(b, (p, q) => output.allows(wrapped(p + q, a.width)), x),
+  )
+  reworded_is_best(
+    right,
+    b,
+    y => is_addend(a, output, y),
+    y => fits_right(a, (p, q) => output.allows(wrapped(p + q, a.width)), y),
+  )
+  sides_are_best(left, right, a, b, (x, y) => output.allows(wrapped(x + y, a.width)))
+}
+
+pub proof fn infer_subtract_is_best(a: KnownBits, b: KnownBits, output: KnownBits) {
+  require a.width == b.width, a.width == output.width
+
+  claim are_best(
+    a.infer_subtract(b, output),
+    a,
+    b,
+    (x, y) => output.allows(wrapped(x - y, a.width)),
+  )
+
+  spec (mask, sum) = (all_ones(a.width), output.bit_not())
+  spec answer = a.bit_not().infer_add(b, sum)
+  infer_add_is_best(a.bit_not(), b, sum)
+  not_is_a_flip(a)
+  no_flip(b)
+  if answer is some((left, right)) {
+    not_is_a_flip(left)
+    no_flip(right)
+  }
+
+  prove every x: u64, y: u64 {
+    output.allows(wrapped(x - y, a.width)) == sum.allows(wrapped((x ^ mask) + (y ^ 0), a.width))
+  } by {
+    difference_is_a_sum(a, output, x, y)
+  }
+
+  flipped_are_best(
+    answer,
+    a,
+    b,
+    mask,
+    0,
+    (x, y) => sum.allows(wrapped(x + y, a.width)),
+    (x, y) => output.allows(wrapped(x - y, a.width)),
+  )
+}

@@ -84,9 +84,11 @@ fn majority(a: u64, b: u64, c: u64) -> u64 { (a & b) | (a & c) | (b & c) }
 
 // Copies each set bit as far as it can go. It passes from bit i to bit i + 1 if `up` has bit i, and
 // the other way if `down` does.
-fn spread(bits: u64, up: u64, down: u64) -> u64 {
-  spread_up(bits, up) | spread_up(bits.reverse_bits(), (down <<% 1).reverse_bits()).reverse_bits()
-}
+fn spread(bits: u64, up: u64, down: u64) -> u64 { spread_up(bits, up) | spread_down(bits, down) }
 
 // That's just how a carry runs through a row of ones, so one addition does it.
 fn spread_up(bits: u64, links: u64) -> u64 { bits | (((bits & links) +% links) ^ links) }
+
+fn spread_down(bits: u64, links: u64) -> u64 {
+  spread_up(bits.reverse_bits(), (links <<% 1).reverse_bits()).reverse_bits()
+}

@@ -12,7 +12,7 @@ part notation, join, logic, arithmetic, bounds, comparisons, shifts, multiplicat
 part facts, assuming, inferring, inferring_sums, inferring_shifts
 part precision, best_answers
 part proofs/wrapping, proofs/shifting, proofs/shift_precision, proofs/multiplying
-part proofs/facts, proofs/logic, proofs/flipping, proofs/assuming
+part proofs/facts, proofs/logic, proofs/flipping, proofs/assuming, proofs/carries, proofs/addends
 
 pub type Width = Int where 1 <= it <= 64
 

@@ -18,6 +18,10 @@ proof fn flipped_allows(a: KnownBits, mask: u64, x: u64) {
   claim (x ^ mask) ^ mask == x
 }
 
+proof fn not_is_a_flip(a: KnownBits) { claim a.bit_not() == flipped(a, all_ones(a.width)) by bits }
+
+proof fn no_flip(a: KnownBits) { claim flipped(a, 0) == a by bits }
+
 proof fn flipped_bit(x: u64, mask: u64, index: Int) {
   require 0 <= index < 64
 
