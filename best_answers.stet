@@ -338,3 +338,43 @@ pub proof fn infer_subtract_is_best(a: KnownBits, b: KnownBits, output: KnownBit
     (x, y) => output.allows(wrapped(x - y, a.width)),
   )
 }
+
+pub proof fn infer_shift_by_is_best(a: KnownBits, kind: Shift, count: u64, output: KnownBits) {
+  require a.width == output.width
+
+  claim is_best(
+    a.infer_shift_by(kind, count, output),
+    a,
+    x => output.allows(shifted(x, kind, count, a.width)),
+  )
+
+  all_ones_has_low_bits(a.width)
+  allowed_fits(output, output.ones)
+  prove every x: u64 {
+    permits(a.infer_shift_by(kind, count, output), x)
+      == (a.allows(x) and output.allows(shifted(x, kind, count, a.width)))
+  } by {
+    if a.allows(x) {
+      allowed_fits(a, x)
+      fitting_has_bits(output, shifted(x, kind, count, a.width))
+      shift_has_bits(x, kind, count, a.width, output.zeros(), output.ones)
+    }
+  }
+
+  exact_is_best(
+    a.infer_shift_by(kind, count, output),
+    a,
+    x => output.allows(shifted(x, kind, count, a.width)),
+  )
+}
+
+pub proof fn infer_shift_is_best(a: KnownBits, kind: Shift, amount: KnownBits, output: KnownBits) {
+  require a.width == output.width
+
+  claim are_best(
+    a.infer_shift(kind, amount, output),
+    a,
+    amount,
+    (x, count) => output.allows(shifted(x, kind, count, a.width)),
+  )
+}
