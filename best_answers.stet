@@ -378,3 +378,121 @@ pub proof fn infer_shift_is_best(a: KnownBits, kind: Shift, amount: KnownBits, o
     (x, count) => output.allows(shifted(x, kind, count, a.width)),
   )
 }
+
+// The rest of these say what a best answer means for a caller. They cover any fact, since each is
+// given as a list of the integers, or the pairs, that it's true of.
+
+pub proof fn best_knows_the_common_bits(
+  answer: KnownBits?,
+  a: KnownBits,
+  true_of: [u64],
+  index: Int,
+) {
+  require is_best(answer, a, x => true_of.has(x)), 0 <= index < a.width
+
+  claim (answer is none) == every x in true_of { not a.allows(x) }
+  claim if answer is some(known) {
+    (known.bit(index) == :one) == every x in true_of {
+      if a.allows(x) { has_bit(x, index) }
+    }
+  }
+
+  claim if answer is some(known) {
+    (known.bit(index) == :zero) == every x in true_of {
+      if a.allows(x) { not has_bit(x, index) }
+    }
+  }
+
+  if answer is some(known) {
+    ends_are_allowed(known)
+    prove has_example(a, x => true_of.has(x), index, has_bit(known.ones, index))
+    prove has_example(a, x => true_of.has(x), index, has_bit(known.maybe_ones, index))
+    prove every x in true_of {
+      if a.allows(x) { has_digit(known, index, has_bit(x, index)) }
+    } by {
+      allowed_has_digit(known, x, index)
+    }
+
+    digits_are_bits(known, index)
+  }
+}
+
+pub proof fn best_forgets_nothing(known: KnownBits, a: KnownBits, true_of: [u64]) {
+  require is_best(known, a, x => true_of.has(x))
+
+  claim a.ones & ~known.ones == 0 and a.zeros() & ~known.zeros() == 0
+
+  best_is_tightest(known, a, a, x => true_of.has(x))
+}
+
+pub proof fn asking_again_changes_nothing(
+  known: KnownBits,
+  again: KnownBits?,
+  a: KnownBits,
+  true_of: [u64],
+) {
+  require is_best(known, a, x => true_of.has(x)), is_best(again, known, x => true_of.has(x))
+
+  claim again == known
+
+  best_is_settled(known, again, a, x => true_of.has(x), x => true_of.has(x))
+}
+
+pub proof fn asking_both_again_changes_nothing(
+  left: KnownBits,
+  right: KnownBits,
+  again: (KnownBits, KnownBits)?,
+  a: KnownBits,
+  b: KnownBits,
+  true_of: [(u64, u64)],
+) {
+  require are_best((left, right), a, b, (x, y) => true_of.has((x, y)))
+  require are_best(again, left, right, (x, y) => true_of.has((x, y)))
+
+  claim again == (left, right)
+
+  prove every x: u64, y: u64 {
+    if a.allows(x) and b.allows(y) and true_of.has((x, y)) {
+      fits_left(right, (p, q) => true_of.has((p, q)), x)
+        and fits_right(left, (p, q) => true_of.has((p, q)), y)
+    }
+  } by {
+    are_partners(a, b, (p, q) => true_of.has((p, q)), x, y)
+    are_partners(left, right, (p, q) => true_of.has((p, q)), x, y)
+  }
+
+  best_is_settled(
+    left,
+    left_of(again),
+    a,
+    x => fits_left(b, (p, q) => true_of.has((p, q)), x),
+    x => fits_left(right, (p, q) => true_of.has((p, q)), x),
+  )
+  best_is_settled(
+    right,
+    right_of(again),
+    b,
+    y => fits_right(a, (p, q) => true_of.has((p, q)), y),
+    y => fits_right(left, (p, q) => true_of.has((p, q)), y),
+  )
+}
+
+pub proof fn assume_agrees_with_compare(
+  a: KnownBits,
+  comparison: Comparison,
+  b: KnownBits,
+  outcome: Bool,
+) {
+  require a.width == b.width
+
+  claim (a.assume(comparison, b, outcome) is none)
+    == (a.compare(comparison, b) == if outcome { :no } else { :yes })
+
+  assume_is_best(a, comparison, b, outcome)
+  none_is_impossible(
+    a.assume(comparison, b, outcome),
+    a,
+    b,
+    (x, y) => holds(x, comparison, y, a.width) == outcome,
+  )
+}
