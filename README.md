@@ -1,8 +1,9 @@
 # knownbits
 
 A Stet package that tracks each bit of an integer as zero, one or unknown, through logic, arithmetic,
-shifts, comparisons and joins, and never rules out a result that could happen. A compiler can use it to
-remove redundant masks, and a circuit tool to find wires that never change.
+shifts, comparisons and joins, and never rules out a result that could happen. It also works backward, from
+a branch's condition or a result to the operands. A compiler can use it to remove redundant masks and dead
+branches, and a circuit tool to find wires that never change.
 
 Add it to your project with `stet add DIR local/knownbits`, where DIR is this folder. Then:
 
@@ -17,7 +18,7 @@ fn main() {
 }
 ```
 
-demo/main.stet removes a mask, analyzes a loop and finds stuck wires. Build it with
+demo/main.stet removes a mask, analyzes two loops and finds stuck wires. Build it with
 `stet build demo/main.stet -o tmp/demo`, and run tmp/demo.
 
 ## The calls
@@ -37,6 +38,7 @@ width, so -1 in 8 bits is 255. Only `signed_min()` and `signed_max()` return an 
 | Compare | `compare(comparison, b)`, which gives `:yes`, `:no` or `:unknown`. The comparison is `:equal`, `:not_equal`, `:unsigned_less`, `:unsigned_at_most`, `:unsigned_greater`, `:unsigned_at_least`, or one of the last four with `signed` |
 | Merge two alternatives | `join(b)` |
 | Change the width | `zero_extend(width)`, `sign_extend(width)`, `truncate(width)` |
+| Learn from a fact | `combine`, `assume` and the `infer_` calls, [below](#learning-from-a-branch) |
 
 - **Bad bits are refused.** `constant`, `from_masks` and `parse` fail with an `InvalidBits` if a bit lies
   outside the width, is both zero and one, or isn't written as `0`, `1` or `?`. `parse` needs 1 to 64 digits.
@@ -59,10 +61,53 @@ width, so -1 in 8 bits is 255. Only `signed_min()` and `signed_max()` return an 
     `0?????`, but times `000011` it's `??????`. So to analyze a loop, join each round's value with
     the last one, as the demo does. That always settles.
 
+## Learning from a branch
+
+To follow a branch's condition back to a variable, work it out forward, and keep each value on the way.
+Then assume how the comparison came out, and undo the operations, last one first:
+
+```stet
+// Returns what's known of p inside `if (p + 4) & 7 == 0`, or none if that branch is dead.
+fn inside_branch(p: KnownBits) -> KnownBits? {
+  (four, seven) = (KnownBits.constant(p.width, 4), KnownBits.constant(p.width, 7))
+  sum = p.add(four)
+  masked = sum.bit_and(seven)
+
+  (masked_inside, _) = try masked.assume(:equal, KnownBits.constant(p.width, 0), true)
+  (sum_inside, _) = try sum.infer_bit_and(seven, masked_inside)
+  (p_inside, _) = try p.infer_add(four, sum_inside)
+  p_inside
+}
+```
+
+For `????????` that gives `?????100`, and for `???????1` it gives none. Pass `false` for the `else` branch.
+
+| The new fact | Call | It returns |
+|-|-|-|
+| b describes the same integer | `a.combine(b)` | a |
+| A comparison came out true or false | `a.assume(comparison, b, outcome)` | (a, b) |
+| `output` allows the result of a not | `a.infer_bit_not(output)` | a |
+| … of other logic | `a.infer_bit_and(b, output)`, `infer_bit_or`, `infer_bit_xor` | (a, b) |
+| … of a sum or a difference | `a.infer_add(b, output)`, `infer_subtract` | (a, b) |
+| … of a shift | `a.infer_shift(kind, amount, output)` | (a, amount) |
+| … of a shift by a plain number | `a.infer_shift_by(kind, count, output)` | a |
+| … of a change of width | `a.infer_zero_extend(output)`, `infer_sign_extend`, `infer_truncate` | a |
+
+Integers *fit* if the operands allow them and the fact is true of them.
+
+- **`none` means impossible.** No integers fit, so the branch is dead. Otherwise each operand comes back at
+  its own width, and knows just the bits that are the same in all the integers that fit.
+- **`output` has the width that the operation gives,** and for a change of width that's how you say the new
+  one. A wrong width panics, as it does above, and is never called impossible. `output` may know less than the
+  operation itself would give.
+- **Operands are still independent.** If one integer is on both sides, `combine` the two answers. That's
+  safe, but may not find everything: `x < x` isn't impossible for `????`.
+- **There's no way back through a product.**
+
 ## What's proved
 
-These hold for every width and every operand. The claims are beside the code, and in precision.stet
-and proved.stet.
+These hold for every width and every operand. The claims are beside the code, and in precision.stet,
+best_answers.stet and proved.stet.
 
 - Run logic, arithmetic, a shift or a change of width on any integers that the operands allow, and the
   computed value allows the result.
@@ -84,11 +129,18 @@ and proved.stet.
 - `parse` accepts exactly the texts of 1 to 64 digits, and holds just the bits that they spell, highest
   first. Its failure names the first bad digit, or else the number of digits. `"{a}"` spells a's bits in the
   same way, and each undoes the other.
+- `combine`, `assume` and each `infer_` call give the best answer:
+  - They never rule out integers that fit, and return none exactly when no integers do.
+  - Otherwise each operand keeps its width, and knows exactly the bits that are the same in all the integers
+    that fit. So it never forgets a bit, and asking again with the answers changes nothing.
+  - Assuming that a comparison is true is impossible exactly when `compare` answers `:no`, and that it's false
+    exactly when it answers `:yes`.
 - Every call ends. None panics or turns down its arguments, apart from the bad bits and the caller's bugs
   above.
 
-Precision is proved for one operation at a time. A chain of them may leave a fixed bit unknown, since a
-value doesn't record how its bits depend on each other, or on another value's.
+Precision is proved for one operation or one fact at a time. A chain of them may leave a fixed bit unknown,
+or miss that a branch is dead, since a value doesn't record how its bits depend on each other, or on another
+value's.
 
 ## What's checked at run time
 
@@ -108,6 +160,9 @@ pair of widths, and on indexes and widths at and beyond each end of their range.
     4 bits, and on samples of up to 64.
   - It knows the low bits that no unknown bit can reach, and multiplying by a power of two is as precise as
     shifting. Both are tried on samples of 1 to 64 bits.
-- The claims' own definitions of wrapping, signs, shifts and comparisons. The tests compare the operations
-  with separate models: on all narrow operands, and on samples of up to 64 bits.
+- The claims' own definitions of wrapping, signs, shifts and comparisons. The tests compare the operations,
+  forward and backward, with separate models: on all narrow operands, and on samples of up to 64 bits.
 - The wording of each failure's message.
+
+How long it takes to learn from a fact is only measured by hand. With all 64 bits unknown, `infer_shift` takes
+under a microsecond, and tries at most 65 counts. The other calls have no loop, and take about 10 to 100 ns.

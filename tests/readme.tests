@@ -8,6 +8,28 @@ test "the example in README.md gives what its comments say" {
   expect offset.compare(:unsigned_less, KnownBits.constant(8, 64)).name == "yes"
 }
 
+fn inside_branch(p: KnownBits) -> KnownBits? {
+  (four, seven) = (KnownBits.constant(p.width, 4), KnownBits.constant(p.width, 7))
+  sum = p.add(four)
+  masked = sum.bit_and(seven)
+
+  (masked_inside, _) = try masked.assume(:equal, KnownBits.constant(p.width, 0), true)
+  (sum_inside, _) = try sum.infer_bit_and(seven, masked_inside)
+  (p_inside, _) = try p.infer_add(four, sum_inside)
+  p_inside
+}
+
+test "README.md's way to follow a branch's condition gives what it says" {
+  expect inside_branch(bits("????????")) == bits("?????100")
+  expect inside_branch(bits("???????1")) is none
+}
+
+test "x < x isn't found to be impossible, as README.md warns" {
+  x = bits("????")
+  (left, right) = x.assume(:unsigned_less, x, true) else panic("it's called impossible")
+  expect left.combine(right) == x
+}
+
 // These aren't the best answers. If a change improves them, README.md needs other examples.
 test "the products that README.md warns about are as it says" {
   (a, b) = (bits("01111?"), bits("1111?1"))
