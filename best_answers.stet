@@ -57,8 +57,6 @@ pub proof fn combine_is_best(a: KnownBits, b: KnownBits) {
   require a.width == b.width
 
   claim is_best(a.combine(b), a, x => b.allows(x))
-
-  masks_are_best(a, b.zeros(), b.ones, x => b.allows(x))
 }
 
 pub proof fn infer_not_is_best(a: KnownBits, output: KnownBits) {
@@ -74,8 +72,6 @@ pub proof fn infer_not_is_best(a: KnownBits, output: KnownBits) {
   } by {
     not_has_bits(a, output, x)
   }
-
-  masks_are_best(a, flipped.zeros(), flipped.ones, x => output.allows(complement(x, a.width)))
 }
 
 pub proof fn infer_zero_extend_is_best(a: KnownBits, output: KnownBits) {
@@ -88,8 +84,6 @@ pub proof fn infer_zero_extend_is_best(a: KnownBits, output: KnownBits) {
   } by {
     zero_extension_has_bits(a, output, x)
   }
-
-  masks_are_best(a, output.zeros(), output.ones, x => output.allows(x))
 }
 
 pub proof fn infer_sign_extend_is_best(a: KnownBits, output: KnownBits) {
@@ -124,8 +118,6 @@ pub proof fn infer_truncate_is_best(a: KnownBits, output: KnownBits) {
   } by {
     truncation_has_bits(output, x)
   }
-
-  masks_are_best(a, output.zeros(), output.ones, x => output.allows(wrapped(x, output.width)))
 }
 
 pub proof fn infer_and_is_best(a: KnownBits, b: KnownBits, output: KnownBits) {
@@ -134,6 +126,7 @@ pub proof fn infer_and_is_best(a: KnownBits, b: KnownBits, output: KnownBits) {
   spec answer = a.infer_bit_and(b, output)
   claim are_best(answer, a, b, (x, y) => output.allows(x & y))
 
+  // Each pair that fits is kept.
   prove every x: u64, y: u64 {
     if a.allows(x) and b.allows(y) and output.allows(x & y) {
       permits(left_of(answer), x) and permits(right_of(answer), y)
@@ -148,6 +141,7 @@ pub proof fn infer_and_is_best(a: KnownBits, b: KnownBits, output: KnownBits) {
     prove output.ones & ~a.maybe_ones == 0 and output.ones & ~b.maybe_ones == 0
   }
 
+  // Each integer that's kept on the left has a partner,
   prove every x: u64 {
     if permits(left_of(answer), x) {
       a.allows(x) and fits_left(b, (p, q) => output.allows(p & q), x)
@@ -157,6 +151,7 @@ pub proof fn infer_and_is_best(a: KnownBits, b: KnownBits, output: KnownBits) {
     are_partners(a, b, (p, q) => output.allows(p & q), x, b.ones | output.ones)
   }
 
+  // and so has each one on the right.
   prove every y: u64 {
     if permits(right_of(answer), y) {
       b.allows(y) and fits_right(a, (p, q) => output.allows(p & q), y)
@@ -165,8 +160,6 @@ pub proof fn infer_and_is_best(a: KnownBits, b: KnownBits, output: KnownBits) {
     and_partner(a, output, y)
     are_partners(a, b, (p, q) => output.allows(p & q), a.ones | output.ones, y)
   }
-
-  exact_are_best(answer, a, b, (x, y) => output.allows(x & y))
 }
 
 pub proof fn infer_or_is_best(a: KnownBits, b: KnownBits, output: KnownBits) {
@@ -175,6 +168,7 @@ pub proof fn infer_or_is_best(a: KnownBits, b: KnownBits, output: KnownBits) {
   spec answer = a.infer_bit_or(b, output)
   claim are_best(answer, a, b, (x, y) => output.allows(x | y))
 
+  // Each pair that fits is kept.
   prove every x: u64, y: u64 {
     if a.allows(x) and b.allows(y) and output.allows(x | y) {
       permits(left_of(answer), x) and permits(right_of(answer), y)
@@ -185,10 +179,10 @@ pub proof fn infer_or_is_best(a: KnownBits, b: KnownBits, output: KnownBits) {
   }
 
   if answer is some((left, right)) {
-    prove permits(left_of(answer), left.ones) and permits(right_of(answer), right.ones)
     prove output.zeros() & a.ones == 0 and output.zeros() & b.ones == 0
   }
 
+  // Each integer that's kept on the left has a partner,
   prove every x: u64 {
     if permits(left_of(answer), x) {
       a.allows(x) and fits_left(b, (p, q) => output.allows(p | q), x)
@@ -198,6 +192,7 @@ pub proof fn infer_or_is_best(a: KnownBits, b: KnownBits, output: KnownBits) {
     are_partners(a, b, (p, q) => output.allows(p | q), x, b.maybe_ones & output.maybe_ones)
   }
 
+  // and so has each one on the right.
   prove every y: u64 {
     if permits(right_of(answer), y) {
       b.allows(y) and fits_right(a, (p, q) => output.allows(p | q), y)
@@ -216,6 +211,7 @@ pub proof fn infer_xor_is_best(a: KnownBits, b: KnownBits, output: KnownBits) {
   spec answer = a.infer_bit_xor(b, output)
   claim are_best(answer, a, b, (x, y) => output.allows(x ^ y))
 
+  // Each pair that fits is kept.
   prove every x: u64, y: u64 {
     if a.allows(x) and b.allows(y) and output.allows(x ^ y) {
       permits(left_of(answer), x) and permits(right_of(answer), y)
@@ -225,6 +221,7 @@ pub proof fn infer_xor_is_best(a: KnownBits, b: KnownBits, output: KnownBits) {
     xor_keeps(a, output, y, x)
   }
 
+  // Each integer that's kept on the left has a partner,
   prove every x: u64 {
     if permits(left_of(answer), x) {
       a.allows(x) and fits_left(b, (p, q) => output.allows(p ^ q), x)
@@ -240,6 +237,7 @@ pub proof fn infer_xor_is_best(a: KnownBits, b: KnownBits, output: KnownBits) {
     )
   }
 
+  // and so has each one on the right.
   prove every y: u64 {
     if permits(right_of(answer), y) {
       b.allows(y) and fits_right(a, (p, q) => output.allows(p ^ q), y)
@@ -286,6 +284,8 @@ pub proof fn infer_add_is_best(a: KnownBits, b: KnownBits, output: KnownBits) {
 
   spec (left, right) = (a.as_addend(b, output), b.as_addend(a, output))
   addend_is_best(a, b, output)
+
+  // Order doesn't matter to a sum, so the right operand is an addend too.
   addend_is_best(b, a, output)
   reworded_is_best(
     left,
@@ -316,8 +316,8 @@ pub proof fn infer_subtract_is_best(a: KnownBits, b: KnownBits, output: KnownBit
   spec answer = a.bit_not().infer_add(b, sum)
   infer_add_is_best(a.bit_not(), b, sum)
   not_is_a_flip(a)
-  no_flip(b)
   if answer is some((left, right)) {
+    // The left operand is flipped back, and the right one is left alone.
     not_is_a_flip(left)
     no_flip(right)
   }
@@ -348,24 +348,15 @@ pub proof fn infer_shift_by_is_best(a: KnownBits, kind: Shift, count: u64, outpu
     x => output.allows(shifted(x, kind, count, a.width)),
   )
 
-  all_ones_has_low_bits(a.width)
-  allowed_fits(output, output.ones)
   prove every x: u64 {
     permits(a.infer_shift_by(kind, count, output), x)
       == (a.allows(x) and output.allows(shifted(x, kind, count, a.width)))
   } by {
     if a.allows(x) {
-      allowed_fits(a, x)
       fitting_has_bits(output, shifted(x, kind, count, a.width))
       shift_has_bits(x, kind, count, a.width, output.zeros(), output.ones)
     }
   }
-
-  exact_is_best(
-    a.infer_shift_by(kind, count, output),
-    a,
-    x => output.allows(shifted(x, kind, count, a.width)),
-  )
 }
 
 pub proof fn infer_shift_is_best(a: KnownBits, kind: Shift, amount: KnownBits, output: KnownBits) {
@@ -407,11 +398,6 @@ pub proof fn best_knows_the_common_bits(
     ends_are_allowed(known)
     prove has_example(a, x => true_of.has(x), index, has_bit(known.ones, index))
     prove has_example(a, x => true_of.has(x), index, has_bit(known.maybe_ones, index))
-    prove every x in true_of {
-      if a.allows(x) { has_digit(known, index, has_bit(x, index)) }
-    } by {
-      allowed_has_digit(known, x, index)
-    }
 
     digits_are_bits(known, index)
   }
@@ -450,16 +436,6 @@ pub proof fn asking_both_again_changes_nothing(
   require are_best(again, left, right, (x, y) => true_of.has((x, y)))
 
   claim again == (left, right)
-
-  prove every x: u64, y: u64 {
-    if a.allows(x) and b.allows(y) and true_of.has((x, y)) {
-      fits_left(right, (p, q) => true_of.has((p, q)), x)
-        and fits_right(left, (p, q) => true_of.has((p, q)), y)
-    }
-  } by {
-    are_partners(a, b, (p, q) => true_of.has((p, q)), x, y)
-    are_partners(left, right, (p, q) => true_of.has((p, q)), x, y)
-  }
 
   best_is_settled(
     left,

@@ -16,6 +16,7 @@ pub fn KnownBits.infer_shift(
   var found = @infer_oversized_shift(kind, amount, output)
   proof oversized_are_tried(self, kind, amount, output)
   for count in u64(0)..u64(@width) {
+    // What's been found is the best answer for the counts that have been tried.
     invariant has_tried(found, self, kind, amount, output, count)
 
     proof one_more_is_tried(found, self, kind, amount, output, count)

@@ -39,8 +39,6 @@ proof fn words_give_an_example(
   low_bits_add_up(x, y, a.width)
   sum_wraps(p, q, a.width)
   mask_keeps_low_bits(x, a.width, index)
-  prove b.allows(q) and adds_up(sum, p, q)
-  is_example(a, n => is_addend(b, sum, n), p, index)
 }
 
 proof fn one_agrees(p: u64, q: u64, wish: u64, index: Int) {
@@ -85,8 +83,6 @@ proof fn addend_is_kept(a: KnownBits, b: KnownBits, sum: KnownBits, x: u64, y: u
   claim permits(a.as_addend(b, sum), x)
 
   sum_wraps(x, y, sum.width)
-  masks_see_low_bits(a, x)
-  masks_see_low_bits(b, y)
   masks_see_low_bits(sum, x +% y)
   real_sum_matches(a.masks(), b.masks(), sum.masks(), x, y)
 }

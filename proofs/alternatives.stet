@@ -7,14 +7,6 @@ spec fn joined(first: KnownBits?, second: KnownBits?) -> KnownBits? {
   if a.width == b.width { a.join(b) } else { none }
 }
 
-proof fn digit_comes_from_a_side(a: KnownBits, b: KnownBits, z: u64, index: Int) {
-  require a.width == b.width, a.join(b).allows(z), 0 <= index < 64
-
-  spec x = if has_bit(z, index) { a.maybe_ones } else { a.ones }
-  spec y = if has_bit(z, index) { b.maybe_ones } else { b.ones }
-  claim has_bit(x, index) == has_bit(z, index) or has_bit(y, index) == has_bit(z, index)
-}
-
 // If a fact holds in either of two ways, the best answer is the join of theirs.
 proof fn joined_is_best(
   first: KnownBits?,
@@ -45,7 +37,6 @@ proof fn joined_is_best(
         has_example(a, fact, index, has_bit(z, index))
       }
     } by {
-      digit_comes_from_a_side(p, q, z, index)
       spec (x, y) = if has_bit(z, index) { (p.maybe_ones, q.maybe_ones) } else { (p.ones, q.ones) }
       prove has_example(a, one_way, index, has_bit(x, index))
       prove has_example(a, other_way, index, has_bit(y, index))
@@ -108,8 +99,6 @@ proof fn separate_are_best(
   claim are_best(both(left, right), a, b, fact)
 
   if left is some(p) and right is some(q) {
-    ends_are_allowed(p)
-    ends_are_allowed(q)
     prove has_example(a, of_left, 0, has_bit(p.ones, 0))
       and has_example(b, of_right, 0, has_bit(q.ones, 0))
     reworded_is_best(left, a, of_left, x => fits_left(b, fact, x))

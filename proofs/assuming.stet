@@ -6,16 +6,6 @@ proof fn equal_is_best(a: KnownBits, b: KnownBits) {
 
   spec answer = both(a.combine(b), a.combine(b))
   claim are_best(answer, a, b, (x, y) => x == y)
-
-  prove every z: u64 {
-    if permits(a.combine(b), z) {
-      fits_left(b, (x, y) => x == y, z) and fits_right(a, (x, y) => x == y, z)
-    }
-  } by {
-    are_partners(a, b, (x, y) => x == y, z, z)
-  }
-
-  exact_are_best(answer, a, b, (x, y) => x == y)
 }
 
 // With two unknown bits, one of them can change while the bit at `index` stays.
@@ -38,18 +28,13 @@ proof fn apart_from_constant_is_best(a: KnownBits, b: KnownBits, excluded: u64) 
 
   claim is_best(a.apart_from(b), a, x => x != excluded)
 
-  if not a.allows(excluded) {
-    exact_is_best(a, a, x => x != excluded)
-  } else if a.unknowns() == 0 {
-    prove a.value() == excluded
-  } else if a.unknowns() == lowest_one(a.unknowns()) {
+  if not a.allows(excluded) or a.unknowns() == 0 { return }
+  if a.unknowns() == lowest_one(a.unknowns()) {
     prove every x: u64 {
       permits(a.apart_from(b), x) == (a.allows(x) and x != excluded)
     } by {
       just_one_other(a, excluded, x)
     }
-
-    exact_is_best(a.apart_from(b), a, x => x != excluded)
   } else {
     prove every z: u64, index: Int {
       if a.allows(z) and 0 <= index < a.width {
@@ -57,8 +42,6 @@ proof fn apart_from_constant_is_best(a: KnownBits, b: KnownBits, excluded: u64) 
       }
     } by {
       another_has_the_bit(a, z, index)
-      spec example = if z != excluded { z } else { z ^ (a.unknowns() & ~(u64(1) << index)) }
-      is_example(a, x => x != excluded, example, index)
     }
   }
 }
@@ -70,14 +53,6 @@ proof fn apart_is_best(a: KnownBits, b: KnownBits) {
   if b.value() is some(excluded) {
     apart_from_constant_is_best(a, b, excluded)
     reworded_is_best(a.apart_from(b), a, x => x != excluded, x => fits_left(b, (p, q) => p != q, x))
-  } else {
-    prove every x: u64 {
-      if a.allows(x) { fits_left(b, (p, q) => p != q, x) }
-    } by {
-      are_partners(a, b, (p, q) => p != q, x, if x == b.ones { b.maybe_ones } else { b.ones })
-    }
-
-    exact_is_best(a, a, x => fits_left(b, (p, q) => p != q, x))
   }
 }
 
@@ -85,6 +60,8 @@ proof fn not_equal_is_best(a: KnownBits, b: KnownBits) {
   claim are_best(both(a.apart_from(b), b.apart_from(a)), a, b, (x, y) => x != y)
 
   apart_is_best(a, b)
+
+  // The right operand is the same question turned around.
   apart_is_best(b, a)
   reworded_is_best(
     b.apart_from(a),
@@ -92,7 +69,6 @@ proof fn not_equal_is_best(a: KnownBits, b: KnownBits) {
     y => fits_left(a, (p, q) => p != q, y),
     y => fits_right(a, (p, q) => p != q, y),
   )
-  sides_are_best(a.apart_from(b), b.apart_from(a), a, b, (x, y) => x != y)
 }
 
 proof fn ends_are_allowed(a: KnownBits) {
@@ -105,7 +81,6 @@ proof fn ends_are_allowed(a: KnownBits) {
 proof fn at_most_is_best(a: KnownBits, limit: u64) {
   claim is_best(a.at_most(limit), a, x => x <= limit)
 
-  ends_are_allowed(a)
   prove every x: u64 {
     if a.allows(x) and x <= limit { permits(a.at_most(limit), x) }
   } by {
@@ -119,7 +94,6 @@ proof fn at_most_is_best(a: KnownBits, limit: u64) {
       }
     } by {
       at_most_has_example(a.ones, a.maybe_ones, limit, z, index)
-      is_example(a, x => x <= limit, a.ones | (z & (u64(1) << index)), index)
     }
   }
 }
@@ -127,7 +101,6 @@ proof fn at_most_is_best(a: KnownBits, limit: u64) {
 proof fn at_least_is_best(a: KnownBits, limit: u64) {
   claim is_best(a.at_least(limit), a, x => x >= limit)
 
-  ends_are_allowed(a)
   prove every x: u64 {
     if a.allows(x) and x >= limit { permits(a.at_least(limit), x) }
   } by {
@@ -141,7 +114,6 @@ proof fn at_least_is_best(a: KnownBits, limit: u64) {
       }
     } by {
       at_least_has_example(a.ones, a.maybe_ones, limit, z, index)
-      is_example(a, x => x >= limit, a.maybe_ones & (z | ~(u64(1) << index)), index)
     }
   }
 }
@@ -195,7 +167,6 @@ proof fn unsigned_order_is_best(a: KnownBits, b: KnownBits, gap: u64) {
       y => y >= low,
       y => fits_right(a, (p, q) => p + gap <= q, y),
     )
-    sides_are_best(a.at_most(high), b.at_least(low), a, b, (x, y) => x + gap <= y)
   }
 }
 
@@ -221,6 +192,7 @@ proof fn signed_order_is_best(a: KnownBits, b: KnownBits, gap: u64) {
       (signed(x, a.width) + gap <= signed(y, a.width)) == ((x ^ sign) + gap <= y ^ sign)
     }
   } by {
+    // Both sides grow by the same amount, which keeps their order.
     flipping_the_sign_adds_half(a, x)
     flipping_the_sign_adds_half(b, y)
   }
@@ -271,6 +243,7 @@ proof fn true_comparison_is_best(a: KnownBits, comparison: Comparison, b: KnownB
       )
     }
     :unsigned_greater | :unsigned_at_least => {
+      // Greater is less with the operands swapped.
       unsigned_order_is_best(b, a, gap)
       swapped_are_best(
         unsigned_order(b, a, gap),
@@ -291,6 +264,7 @@ proof fn true_comparison_is_best(a: KnownBits, comparison: Comparison, b: KnownB
       )
     }
     :signed_greater | :signed_at_least => {
+      // The same goes for signed integers.
       signed_order_is_best(b, a, gap)
       swapped_are_best(
         signed_order(b, a, gap),

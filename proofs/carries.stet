@@ -51,7 +51,6 @@ proof fn spread_is_least(word: u64, bits: u64, up: u64, down: u64) {
   claim spread(bits, up, down) & ~word == 0
 
   spread_up_is_least(word, bits, up)
-  spread_down_steps(bits, down)
   steps_down_are_least(word, spread_down(bits, down), bits, down)
 }
 
@@ -61,20 +60,11 @@ proof fn spread_up_is_least(word: u64, bits: u64, links: u64) {
   claim spread_up(bits, links) & ~word == 0 by bits
 }
 
-proof fn spread_down_steps(bits: u64, links: u64) {
-  spec spreading = spread_down(bits, links)
-  claim spreading == bits | ((spreading >> 1) & links) by bits
-}
-
 proof fn steps_down_are_least(word: u64, spreading: u64, bits: u64, links: u64) {
   require spreading == bits | ((spreading >> 1) & links)
   require (bits | ((word >> 1) & links)) & ~word == 0
 
   claim spreading & ~word == 0 by bits
-}
-
-proof fn carries_are_majorities(x: u64, y: u64, carries: u64) {
-  claim (carries == carries_of(x, y)) == (carries == majority(x, y, carries) <<% 1) by bits
 }
 
 proof fn real_carries_keep_rules(a: Masks, b: Masks, sum: Masks, x: u64, y: u64, carries: u64) {
@@ -99,7 +89,6 @@ proof fn real_sum_matches(a: Masks, b: Masks, sum: Masks, x: u64, y: u64) {
 
   spec (carries, settled, votes) =
     (carries_of(x, y), settled_carries(a, b, sum), any_vote(a, b, sum))
-  carries_are_majorities(x, y, carries)
   real_carries_keep_rules(a, b, sum, x, y, carries)
   spread_is_least(~carries, settled.zeros, votes.zeros, votes.ones)
   spread_is_least(carries, settled.ones, votes.ones, votes.zeros)
@@ -145,5 +134,7 @@ proof fn known_carries_keep_rules(a: Masks, b: Masks, sum: Masks) {
 
   spec (settled, votes) = (settled_carries(a, b, sum), any_vote(a, b, sum))
   spread_is_spread(settled.zeros, votes.zeros, votes.ones)
+
+  // Ones spread in the same way, with the votes swapped.
   spread_is_spread(settled.ones, votes.ones, votes.zeros)
 }

@@ -6,12 +6,6 @@ spec fn has_digit(known: KnownBits, index: Int, is_one: Bool) -> Bool {
   if is_one { has_bit(known.maybe_ones, index) } else { not has_bit(known.ones, index) }
 }
 
-proof fn allowed_has_digit(known: KnownBits, x: u64, index: Int) {
-  require known.allows(x), 0 <= index < 64
-
-  claim has_digit(known, index, has_bit(x, index))
-}
-
 proof fn digits_are_bits(known: KnownBits, index: Int) {
   require 0 <= index < known.width
 
@@ -32,19 +26,7 @@ proof fn best_is_tightest(known: KnownBits, other: KnownBits, a: KnownBits, fact
 
   claim is_within(known, other)
 
-  prove every index in 0..64, is_one: Bool {
-    if has_example(a, fact, index, is_one) { has_digit(other, index, is_one) }
-  } by {
-    prove every x: u64 {
-      if other.allows(x) { has_digit(other, index, has_bit(x, index)) }
-    } by {
-      allowed_has_digit(other, x, index)
-    }
-  }
-
   ends_are_allowed(known)
-  allowed_fits(other, other.ones)
-  high_bits_are_zero(other.ones, a.width)
   high_bits_are_zero(known.maybe_ones, a.width)
   prove every i in 0..a.width {
     has_digit(other, i, has_bit(known.ones, i))
@@ -55,6 +37,8 @@ proof fn best_is_tightest(known: KnownBits, other: KnownBits, a: KnownBits, fact
   }
 
   has_a_bit_outside(other.ones, known.ones)
+
+  // That covers other's ones, and this covers its zeros.
   has_a_bit_outside(known.maybe_ones, other.maybe_ones)
 }
 
@@ -74,7 +58,6 @@ proof fn best_is_settled(
   claim again == known
 
   ends_are_allowed(known)
-  prove has_example(a, fact, 0, has_bit(known.ones, 0))
   if again is some(next) {
     best_is_tightest(known, next, a, fact)
     best_is_tightest(next, known, known, second_fact)
@@ -93,14 +76,5 @@ proof fn none_is_impossible(
     if a.allows(x) and b.allows(y) { not fact(x, y) }
   }
 
-  if answer is some((left, _)) {
-    ends_are_allowed(left)
-    prove has_example(a, x => fits_left(b, fact, x), 0, has_bit(left.ones, 0))
-  } else {
-    prove every x: u64, y: u64 {
-      if a.allows(x) and b.allows(y) { not fact(x, y) }
-    } by {
-      are_partners(a, b, fact, x, y)
-    }
-  }
+  if answer is some((left, _)) { ends_are_allowed(left) }
 }

@@ -1,27 +1,12 @@
 // Lemmas for showing that an answer is the best one, whatever the fact is.
 part of knownbits
 
-proof fn is_example(a: KnownBits, fact: fn(u64) -> Bool, x: u64, index: Int) {
-  require a.allows(x), fact(x)
-
-  claim has_example(a, fact, index, has_bit(x, index))
-}
-
 // An answer is the best if it allows just the integers that fit.
 proof fn exact_is_best(answer: KnownBits?, a: KnownBits, fact: fn(u64) -> Bool) {
   require every x: u64 { permits(answer, x) == (a.allows(x) and fact(x)) }
   require if answer is some(known) { known.width == a.width }
 
   claim is_best(answer, a, fact)
-
-  if answer is some(known) {
-    prove every z: u64, index: Int {
-      if known.allows(z) { has_example(a, fact, index, has_bit(z, index)) }
-    } by {
-      prove permits(answer, z)
-      is_example(a, fact, z, index)
-    }
-  }
 }
 
 // That's so for `with_bits`, if the fact just says that some bits are zero and others are one.
@@ -31,8 +16,6 @@ proof fn masks_are_best(a: KnownBits, zeros: u64, ones: u64, fact: fn(u64) -> Bo
   }
 
   claim is_best(a.with_bits(zeros, ones), a, fact)
-
-  exact_is_best(a.with_bits(zeros, ones), a, fact)
 }
 
 proof fn not_has_bits(a: KnownBits, output: KnownBits, x: u64) {
@@ -48,7 +31,6 @@ proof fn zero_extension_has_bits(a: KnownBits, output: KnownBits, x: u64) {
   claim output.allows(x) == has_bits(x, output.zeros(), output.ones)
 
   allowed_fits(a, x)
-  prove fits(x, output.width)
 }
 
 proof fn truncation_has_bits(output: KnownBits, x: u64) {
@@ -117,9 +99,6 @@ proof fn exact_are_best(
   require if answer is some((left, right)) { left.width == a.width and right.width == b.width }
 
   claim are_best(answer, a, b, fact)
-
-  exact_is_best(left_of(answer), a, x => fits_left(b, fact, x))
-  exact_is_best(right_of(answer), b, y => fits_right(a, fact, y))
 }
 
 // Each operand can be worked out by itself, since if one has no integers that fit, nor has the
@@ -135,12 +114,6 @@ proof fn sides_are_best(
     is_best(right, b, y => fits_right(a, fact, y))
 
   claim are_best(both(left, right), a, b, fact)
-
-  prove every x: u64, y: u64 {
-    if a.allows(x) and b.allows(y) and fact(x, y) { permits(left, x) and permits(right, y) }
-  } by {
-    are_partners(a, b, fact, x, y)
-  }
 }
 
 // Only the integers that fit matter, and not how the fact is worded.

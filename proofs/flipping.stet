@@ -22,12 +22,6 @@ proof fn not_is_a_flip(a: KnownBits) { claim a.bit_not() == flipped(a, all_ones(
 
 proof fn no_flip(a: KnownBits) { claim flipped(a, 0) == a by bits }
 
-proof fn flipped_bit(x: u64, mask: u64, index: Int) {
-  require 0 <= index < 64
-
-  claim has_bit(x ^ mask, index) == (has_bit(x, index) != has_bit(mask, index))
-}
-
 proof fn flipped_is_best(
   answer: KnownBits?,
   a: KnownBits,
@@ -46,7 +40,6 @@ proof fn flipped_is_best(
     if a.allows(x) and fact(x) { permits(flipped_answer(answer, mask), x) }
   } by {
     flipped_allows(a, mask, x)
-    prove permits(answer, x ^ mask)
     if answer is some(known) { flipped_allows(known, mask, x) }
   }
 
@@ -57,7 +50,6 @@ proof fn flipped_is_best(
       }
     } by {
       flipped_allows(known, mask, z)
-      flipped_bit(z, mask, index)
       prove has_example(flipped(a, mask), given, index, has_bit(z ^ mask, index))
       prove every x: u64 {
         if flipped(a, mask).allows(x)
@@ -67,8 +59,6 @@ proof fn flipped_is_best(
         }
       } by {
         flipped_allows(a, mask, x)
-        flipped_bit(x, mask, index)
-        is_example(a, fact, x ^ mask, index)
       }
     }
   }

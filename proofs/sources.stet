@@ -37,12 +37,6 @@ proof fn has_a_bit_outside(mask: u64, other: u64) {
     == any i in 0..64 { has_bit(mask, i) and not has_bit(other, i) } by bits
 }
 
-proof fn sign_is_added(x: u64, width: Width, index: Int) {
-  require 0 <= index < 64
-
-  claim has_bit(x | sign_bit(width), index) == (has_bit(x, index) or index == width - 1)
-}
-
 spec fn is_source(mask: u64, kind: Shift, count: u64, width: Width, source: Int) -> Bool {
   any i in 0..64 {
     has_bit(mask, i) and source_of(i, kind, count, width) == source
@@ -57,10 +51,8 @@ proof fn sources_are_found(mask: u64, kind: Shift, count: u64, width: Width, sou
 
   high_bits_are_zero(mask, width)
   if kind == :left {
+    // A left shift's sources are found by shifting the mask back.
     bit_is_copied(mask, :right_unsigned, count, width, source)
-    prove if has_bit(mask, source + count) {
-      source_of(source + count, kind, count, width) == source
-    }
   } else {
     bit_is_copied(mask, :left, count, width, source)
     prove if has_bit(mask, source - count) and source < width {
@@ -70,12 +62,8 @@ proof fn sources_are_found(mask: u64, kind: Shift, count: u64, width: Width, sou
     if kind == :right_signed {
       all_ones_has_low_bits(width)
       spec kept = shift_word(all_ones(width), :right_unsigned, count, width)
-      prove every i in 0..64 { has_bit(kept, i) == (i + count < width) } by {
-        bit_is_copied(all_ones(width), :right_unsigned, count, width, i)
-      }
 
       has_a_bit_outside(mask, kept)
-      sign_is_added(shift_word(mask, :left, count, width), width, source)
     }
   }
 }
@@ -99,13 +87,13 @@ proof fn shift_has_bits(x: u64, kind: Shift, count: u64, width: Width, zeros: u6
       and has_bit(copied, i) == (i < width and 0 <= source_of(i, kind, count, width) < width)
   } by {
     bit_is_copied(x, kind, count, width, i)
-    bit_is_copied(all_ones(width), kind, count, width, i)
   }
 
   prove every i in 0..64 {
     has_bit(zero_sources, i) == (i < width and is_source(zeros, kind, count, width, i))
       and has_bit(one_sources, i) == (i < width and is_source(ones, kind, count, width, i))
   } by {
+    // Zeros and ones are traced back in the same way.
     sources_are_found(zeros, kind, count, width, i)
     sources_are_found(ones, kind, count, width, i)
   }
