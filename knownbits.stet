@@ -8,7 +8,8 @@ pub module
 must not panic
 must terminate
 
-part notation, join, logic, arithmetic, bounds, comparisons, shifts, multiplication, widths
+part notation, join, logic, arithmetic, absolute, bounds, comparisons, shifts
+part multiplication, widths
 part facts, assuming, inferring, inferring_sums, inferring_shifts
 part precision, best_answers
 part proofs/wrapping, proofs/shifting, proofs/shift_precision, proofs/multiplying
