@@ -14,7 +14,7 @@ part facts, assuming, inferring, inferring_sums, inferring_shifts
 part precision, best_answers
 part proofs/wrapping, proofs/shifting, proofs/shift_precision, proofs/multiplying
 part proofs/facts, proofs/logic, proofs/flipping, proofs/assuming, proofs/carries, proofs/addends
-part proofs/alternatives, proofs/sources, proofs/digits
+part proofs/alternatives, proofs/sources, proofs/digits, proofs/signs
 
 pub type Width = Int where 1 <= it <= 64
 

@@ -60,6 +60,72 @@ pub proof fn subtract_is_precise(a: KnownBits, b: KnownBits, z: u64, index: Int)
   difference_wraps(x, y, a.width)
 }
 
+pub proof fn abs_is_precise(a: KnownBits, z: u64, index: Int) {
+  require a.abs().allows(z), 0 <= index < a.width
+
+  claim any x: u64 {
+    a.allows(x) and has_bit(absolute(x, a.width), index) == has_bit(z, index)
+  }
+
+  match a.bit(a.width - 1) {
+    :zero => {
+      allowed_fits(a, z)
+      sign_splits(a, z)
+      absolute_follows_the_sign(z, a.width)
+    }
+    :one => {
+      prove every x: u64 {
+        if a.allows(x) { has_bit(x, a.width - 1) }
+      } by {
+        sign_splits(a, x)
+      }
+
+      negating_is_precise(a, a, z, index)
+    }
+    :unknown => {
+      // One side of the join has z's bit, in its greatest integer for a one and its least for a
+      // zero.
+      spec (kept, negated) = (a.with_sign_cleared(), a.with_sign_set().negate())
+      spec (p, q) = if has_bit(z, index) {
+        (kept.maybe_ones, negated.maybe_ones)
+      } else {
+        (kept.ones, negated.ones)
+      }
+
+      prove kept.allows(p) and negated.allows(q)
+      joined_bit(kept, negated, z, index)
+      allowed_fits(kept, p)
+      sign_splits(a, p)
+      absolute_follows_the_sign(p, a.width)
+      prove every x: u64 {
+        if a.with_sign_set().allows(x) { a.allows(x) and has_bit(x, a.width - 1) }
+      } by {
+        sign_splits(a, x)
+      }
+
+      negating_is_precise(a, a.with_sign_set(), q, index)
+    }
+  }
+}
+
+// So an absolute value's sign is known to be zero, unless it may be the most negative integer's.
+pub proof fn abs_knows_its_sign(a: KnownBits) {
+  spec most_negative = u64(1) << (a.width - 1)
+  claim (a.abs().bit(a.width - 1) == :zero) == not a.allows(most_negative)
+
+  prove every x: u64 {
+    if a.allows(x) {
+      has_bit(absolute(x, a.width), a.width - 1) == (x == most_negative)
+    }
+  } by {
+    allowed_fits(a, x)
+    only_the_least_stays_negative(x, a.width)
+  }
+
+  abs_is_precise(a, a.abs().maybe_ones, a.width - 1)
+  sign_splits(a.abs(), absolute(most_negative, a.width))
+}
+
 pub proof fn sign_extend_is_precise(a: KnownBits, width: Width, z: u64, index: Int) {
   require width >= a.width, a.sign_extend(width).allows(z), 0 <= index < width
 

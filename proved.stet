@@ -172,6 +172,8 @@ pub proof fn matching_widths_get_an_answer(a: KnownBits, comparison: Comparison,
   claim if a.compare(comparison, b) == :yes { holds(a.ones, comparison, b.ones, a.width) }
 }
 
+pub proof fn any_abs_gets_an_answer(a: KnownBits) { claim a.abs().width == a.width }
+
 pub proof fn any_shift_gets_an_answer(a: KnownBits, kind: Shift, amount: KnownBits, count: u64) {
   claim a.shift(kind, amount).width == a.width
   claim a.shift_by(kind, count).width == a.width

@@ -1,0 +1,71 @@
+// Lemmas that take an absolute value apart by its operand's sign.
+part of knownbits
+
+proof fn absolute_follows_the_sign(x: u64, width: Width) {
+  require fits(x, width)
+
+  claim absolute(x, width) == if has_bit(x, width - 1) { wrapped(0 - x, width) } else { x }
+}
+
+proof fn only_the_least_stays_negative(x: u64, width: Width) {
+  require fits(x, width)
+
+  claim has_bit(absolute(x, width), width - 1) == (x == u64(1) << (width - 1))
+
+  absolute_follows_the_sign(x, width)
+  difference_wraps(0, x, width)
+}
+
+proof fn sign_splits(a: KnownBits, x: u64) {
+  spec sign = a.bit(a.width - 1)
+  spec is_negative = has_bit(x, a.width - 1)
+  claim if sign != :unknown and a.allows(x) { is_negative == (sign == :one) }
+  claim if sign == :unknown { a.with_sign_set().allows(x) == (a.allows(x) and is_negative) }
+  claim if sign == :unknown {
+    a.with_sign_cleared().allows(x) == (a.allows(x) and not is_negative)
+  }
+}
+
+proof fn negating_allows(a: KnownBits, x: u64) {
+  claim if a.allows(x) { a.negate().allows(wrapped(0 - x, a.width)) }
+
+  spec zero = KnownBits { width: a.width, ones: 0, maybe_ones: 0 }
+  prove zero.allows(0)
+}
+
+proof fn known_negation_is_known(a: KnownBits) {
+  require a.unknowns() == 0
+
+  claim a.negate().unknowns() == 0 by bits
+}
+
+proof fn joined_bit(a: KnownBits, b: KnownBits, z: u64, index: Int) {
+  require a.width == b.width, a.join(b).allows(z), 0 <= index < 64
+
+  claim if has_bit(z, index) {
+    has_bit(a.maybe_ones, index) or has_bit(b.maybe_ones, index)
+  } else {
+    not (has_bit(a.ones, index) and has_bit(b.ones, index))
+  } by bits
+}
+
+// Negating some of a's negative integers only leaves open bits that real absolute values have.
+proof fn negating_is_precise(a: KnownBits, negatives: KnownBits, z: u64, index: Int) {
+  require negatives.width == a.width, negatives.negate().allows(z), 0 <= index < a.width
+  require every x: u64 {
+    if negatives.allows(x) { a.allows(x) and has_bit(x, a.width - 1) }
+  }
+
+  claim any x: u64 {
+    a.allows(x) and has_bit(absolute(x, a.width), index) == has_bit(z, index)
+  }
+
+  spec zero = KnownBits { width: a.width, ones: 0, maybe_ones: 0 }
+  subtract_is_precise(zero, negatives, z, index)
+  prove every x: u64, y: u64 {
+    if zero.allows(x) and negatives.allows(y) { absolute(y, a.width) == wrapped(x - y, a.width) }
+  } by {
+    allowed_fits(a, y)
+    absolute_follows_the_sign(y, a.width)
+  }
+}
