@@ -8,7 +8,6 @@ pub fn KnownBits.abs(self) -> KnownBits {
   claim every x: u64 {
     if @allows(x) { result.allows(absolute(x, @width)) }
   } by {
-    allowed_fits(self, x)
     absolute_follows_the_sign(x, @width)
     sign_splits(self, x)
     negating_allows(self, x)

@@ -69,19 +69,10 @@ pub proof fn abs_is_precise(a: KnownBits, z: u64, index: Int) {
 
   match a.bit(a.width - 1) {
     :zero => {
-      allowed_fits(a, z)
       sign_splits(a, z)
       absolute_follows_the_sign(z, a.width)
     }
-    :one => {
-      prove every x: u64 {
-        if a.allows(x) { has_bit(x, a.width - 1) }
-      } by {
-        sign_splits(a, x)
-      }
-
-      negating_is_precise(a, a, z, index)
-    }
+    :one => { negating_is_precise(a, a, z, index) }
     :unknown => {
       // One side of the join has z's bit, in its greatest integer for a one and its least for a
       // zero.
@@ -94,9 +85,12 @@ pub proof fn abs_is_precise(a: KnownBits, z: u64, index: Int) {
 
       prove kept.allows(p) and negated.allows(q)
       joined_bit(kept, negated, z, index)
-      allowed_fits(kept, p)
-      sign_splits(a, p)
+
+      // p isn't negative, so it's its own absolute value,
       absolute_follows_the_sign(p, a.width)
+      sign_splits(a, p)
+
+      // and q's bit comes from negating an integer that is.
       prove every x: u64 {
         if a.with_sign_set().allows(x) { a.allows(x) and has_bit(x, a.width - 1) }
       } by {

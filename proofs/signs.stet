@@ -11,9 +11,6 @@ proof fn only_the_least_stays_negative(x: u64, width: Width) {
   require fits(x, width)
 
   claim has_bit(absolute(x, width), width - 1) == (x == u64(1) << (width - 1))
-
-  absolute_follows_the_sign(x, width)
-  difference_wraps(0, x, width)
 }
 
 proof fn sign_splits(a: KnownBits, x: u64) {
