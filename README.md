@@ -33,7 +33,7 @@ width, so -1 in 8 bits is 255. Only `signed_min()` and `signed_max()` return an 
 | Read it | `width`, `ones`, `zeros()`, `unknowns()`, `bit(index)`, `value()`, `allows(x)`, `"{a}"` |
 | Get its range | `unsigned_min()`, `unsigned_max()`, `signed_min()`, `signed_max()` |
 | Do logic | `bit_not()`, `bit_and(b)`, `bit_or(b)`, `bit_xor(b)` |
-| Do wrapping arithmetic | `add(b)`, `subtract(b)`, `multiply(b)` |
+| Do wrapping arithmetic | `add(b)`, `subtract(b)`, `multiply(b)`, `abs()` |
 | Shift | `shift(kind, amount)`, or `shift_by(kind, count)` for a plain number. The kind is `:left`, `:right_unsigned` or `:right_signed` |
 | Compare | `compare(comparison, b)`, which gives `:yes`, `:no` or `:unknown`. The comparison is `:equal`, `:not_equal`, `:unsigned_less`, `:unsigned_at_most`, `:unsigned_greater`, `:unsigned_at_least`, or one of the last four with `signed` |
 | Merge two alternatives | `join(b)` |
@@ -51,6 +51,11 @@ width, so -1 in 8 bits is 255. Only `signed_min()` and `signed_max()` return an 
 - **Operands are taken to be independent.** `a.bit_xor(a)` isn't known to be zero, since two values that
   know the same may be different integers. `a == b` says whether they know the same, and
   `a.compare(:equal, b)` whether the integers are equal.
+- **`abs()` reads its operand as signed, and wraps as `subtract` does.** `111111??` (-4 to -1) gives
+  `00000???`, and `???????1` gives `0??????1`. But the most negative integer is its own absolute value, so
+  `10000000` (-128) gives itself, and so does `????????`. The answer's highest bit is known to be zero, and
+  `if abs(x) < 0` can be dropped, just when x can't be that integer: its sign is known to be zero, or another
+  bit is known to be one.
 - **A product is the same in either order, and keeps a fixed sign if it can't overflow.** Read both
   operands as signed. If the least and the greatest product fit the width, the answer knows all the leading
   bits that those two share. So `111111??` (-4 to -1) times itself, which is 1 to 16, is `000?????`.
@@ -102,7 +107,7 @@ Integers *fit* if the operands allow them and the fact is true of them.
   operation itself would give.
 - **Operands are still independent.** If one integer is on both sides, `combine` the two answers. That's
   safe, but may not find everything: `x < x` isn't impossible for `????`.
-- **There's no way back through a product.**
+- **There's no way back through a product or an absolute value.**
 
 ## What's proved
 
@@ -116,7 +121,9 @@ best_answers.stet and proved.stet.
 - Fully known operands give a fully known answer to each of those operations.
 - Not, and, or, xor, `zero_extend` and `truncate` lose nothing: each integer that the answer allows is a
   real result.
-- Sums, differences, shifts and `sign_extend` know every bit that's the same in all results.
+- Sums, differences, absolute values, shifts and `sign_extend` know every bit that's the same in all results.
+- An absolute value's highest bit is known to be zero exactly when the operand doesn't allow the most negative
+  integer. An operand whose sign is known to be zero comes back unchanged.
 - A product is the same in either order. If no signed product of the allowed integers overflows the width, it
   knows every leading bit that the least and the greatest of them share.
 - A join allows all that either side does, and knows just the bits that they agree on. Order and grouping
@@ -160,8 +167,9 @@ pair of widths, and on indexes and widths at and beyond each end of their range.
     4 bits, and on samples of up to 64.
   - It knows the low bits that no unknown bit can reach, and multiplying by a power of two is as precise as
     shifting. Both are tried on samples of 1 to 64 bits.
-- The claims' own definitions of wrapping, signs, shifts and comparisons. The tests compare the operations,
-  forward and backward, with separate models: on all narrow operands, and on samples of up to 64 bits.
+- The claims' own definitions of wrapping, signs, absolute values, shifts and comparisons. The tests compare
+  the operations, forward and backward, with separate models: on all narrow operands, and on samples of up to
+  64 bits.
 - The wording of each failure's message.
 
 How long it takes to learn from a fact is only measured by hand. With all 64 bits unknown, `infer_shift` takes
