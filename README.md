@@ -119,11 +119,11 @@ best_answers.stet and proved.stet.
 - A comparison answers `:yes` exactly when it's true of every allowed pair, and `:no` exactly when it's
   true of none.
 - Fully known operands give a fully known answer to each of those operations.
-- Not, and, or, xor, `zero_extend` and `truncate` lose nothing: each integer that the answer allows is a
-  real result.
+- Bitwise logic, `zero_extend` and `truncate` lose nothing: each integer that the answer allows is a real
+  result.
 - Sums, differences, absolute values, shifts and `sign_extend` know every bit that's the same in all results.
 - An absolute value's highest bit is known to be zero exactly when the operand doesn't allow the most negative
-  integer. An operand whose sign is known to be zero comes back unchanged.
+  integer. If the operand's sign is known to be zero, `abs()` returns it unchanged.
 - A product is the same in either order. If no signed product of the allowed integers overflows the width, it
   knows every leading bit that the least and the greatest of them share.
 - A join allows all that either side does, and knows just the bits that they agree on. Order and grouping
@@ -132,16 +132,17 @@ best_answers.stet and proved.stet.
   only on bad bits. A bit outside the width is reported before a contradiction.
 - A value allows just the integers that fit its width and agree with each known bit. Two values are `==`
   exactly when they have the same width and allow the same integers.
-- The four bounds are the least and greatest allowed integers.
+- The signed and unsigned `_min()` and `_max()` calls give the least and the greatest allowed integer.
 - `parse` accepts exactly the texts of 1 to 64 digits, and holds just the bits that they spell, highest
-  first. Its failure names the first bad digit, or else the number of digits. `"{a}"` spells a's bits in the
-  same way, and each undoes the other.
+  first. Its failure gives the place of the first bad digit, or if there's none, the number of digits.
+- `"{a}"` writes the same notation. Printing a value and parsing it gives that value back, and parsing a text
+  and printing it gives that text back.
 - `combine`, `assume` and each `infer_` call give the best answer:
   - They never rule out integers that fit, and return none exactly when no integers do.
   - Otherwise each operand keeps its width, and knows exactly the bits that are the same in all the integers
     that fit. So it never forgets a bit, and asking again with the answers changes nothing.
-  - Assuming that a comparison is true is impossible exactly when `compare` answers `:no`, and that it's false
-    exactly when it answers `:yes`.
+  - `assume` agrees with `compare`. It returns none for a true outcome exactly when `compare` answers `:no`,
+    and for a false one exactly when `compare` answers `:yes`.
 - Every call ends. None panics or turns down its arguments, apart from the bad bits and the caller's bugs
   above.
 
@@ -167,10 +168,11 @@ pair of widths, and on indexes and widths at and beyond each end of their range.
     4 bits, and on samples of up to 64.
   - It knows the low bits that no unknown bit can reach, and multiplying by a power of two is as precise as
     shifting. Both are tried on samples of 1 to 64 bits.
-- The claims' own definitions of wrapping, signs, absolute values, shifts and comparisons. The tests compare
-  the operations, forward and backward, with separate models: on all narrow operands, and on samples of up to
-  64 bits.
+- That the claims define wrapping, signs, absolute values, shifts and comparisons correctly, since the proofs
+  take those definitions as given. The tests compare the operations, forward and backward, with separate
+  models: on all narrow operands, and on samples of up to 64 bits.
 - The wording of each failure's message.
 
 How long it takes to learn from a fact is only measured by hand. With all 64 bits unknown, `infer_shift` takes
-under a microsecond, and tries at most 65 counts. The other calls have no loop, and take about 10 to 100 ns.
+under a microsecond, and tries at most 65 counts. `combine`, `assume` and the other `infer_` calls have no
+loop, and take about 10 to 100 ns.
