@@ -27,3 +27,32 @@
 3. A product can lose every fixed bit: `01111?` times `1111?1` is `??????`, though it always starts with `100`.
    And knowing more can give less: `011?1?` times `0000?1` is `0?????`, but times `000011` it's `??????`. So
    learning from a branch may cost an optimization, but never gives a wrong answer.
+
+## 2027-01-06, at 915a5f0: a second review, no bug found
+
+**Tried,** where the first review didn't look:
+- 360,000 calls, mostly of 31 to 64 bits and with any number of them unknown, against a Python model that
+  works a column at a time. A product had to allow one known result, and every other call to give the best
+  answer. Development, optimized, JavaScript and WebAssembly builds all agreed with it, and with each other.
+- Calls that feed each other, through a Python build. On 30,000 random expressions with shared operands, I
+  assumed a branch and then went backward and forward until nothing changed. I also analyzed 20,000 loops
+  that have a condition. All settled, and none ruled out an integer from a real run.
+- 2 million products against the package at 226a883, before they were mended. None lost a bit that either
+  order knew then. They take about twice as long, and at worst 3.3 times (27 ns at 8 bits), where that ticket
+  allowed "about three".
+- Using it as a caller: README.md's two examples as printed, the demo, constants worked out at build time, a
+  value as a Map's key, and proving a caller's own claims from the package's. `stet release` passes.
+- Text that resembles the notation, such as `0b10`, `1_0`, a trailing newline, a full-width `？` and 100
+  million digits. Each is refused with the right place or count. JSON can't be used to forge a value.
+
+**For the owner to decide,** besides the three above. Both cost only precision, which SPEC.md allows:
+
+4. A product can lose every fixed bit even when it doesn't wrap. README.md warns of that only for one that
+   "can overflow".
+   - `?11111??` times `11111111` (-1) is `????????`, though no signed product overflows, and subtracting it
+     from zero gives `?0000???`. At 64 bits, the same shape loses 60 bits.
+   - `000011??` (12 to 15) times `00001111` (15) is `????????`, though it's 180 to 225, and always `1???0???`.
+     It fits as unsigned, but leading bits are only promised for a product that fits as signed.
+5. README.md's "at least 98% of the fixed bits" is true of the tests' samples, but isn't a floor. On 3,000 new
+   pairs of random 64-bit operands with up to four unknown bits each, products found 97.9%. With exactly four
+   each, they found 97.3%.
