@@ -223,3 +223,28 @@ test "products of small signed integers find nearly all of the bits that are fix
 
   expect found >= least_found and found * 1000 / fixed >= 999
 }
+
+// (240 to 255) squared is 57,600 to 65,025, which fits as unsigned but not as signed.
+expect gives("000000001111????", "000000001111????", "111?????????????")
+
+test "a product of two 32-bit integers keeps its leading ones at 64 bits" {
+  operand = "0".repeat(32) + "1".repeat(28) + "????"
+  expect "{bits(operand).multiply(bits(operand))}".starts_with("1".repeat(27))
+}
+
+// (48 to 63) times 3 is 144 to 189.
+expect gives("0011????", "00000011", "10??????")
+
+test "(12 to 15) times 15 starts with a one, and allows each real product" {
+  (a, b) = each(("000011??", "00001111"), ("00001111", "000011??"))
+  product = bits(a).multiply(bits(b))
+  expect product.bit(7) == :one
+  expect product.allows(each(180, 195, 210, 225))
+}
+
+// (48 to 51) times 5. The greatest product, 255, just fits.
+expect gives("001100??", "00000101", "1111????")
+
+// (84 to 87) times 3 is 252 to 261, which doesn't.
+expect gives("010101??", "00000011", "????????")
+expect gives("01".repeat(31) + "??", "0".repeat(62) + "11", "?".repeat(64))
