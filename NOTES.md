@@ -25,6 +25,7 @@
    it's fixed, however wide the integers are.
 8. Swapping a product's operands never changes what's known about it.
 9. When a signed product can't overflow, I know every leading bit that its least and greatest values share.
+   The same goes for an unsigned product. If it can't overflow either way, I know both sets of bits.
 10. Learning from a fact never rules out integers that fit it, and never calls it impossible when some do.
     A fact is a second value for the same integer, a comparison's outcome or an operation's result. Integers
     fit it if the operands allow them and it's true of them.

@@ -186,3 +186,14 @@ pub proof fn multiply_keeps_leading_bits(
     }
   }
 }
+
+// Nor does it lose the leading bits of its unsigned range, if the greatest product fits the width.
+pub proof fn multiply_keeps_unsigned_leading_bits(a: KnownBits, b: KnownBits, z: u64, index: Int) {
+  spec least = a.unsigned_min() * b.unsigned_min()
+  spec greatest = a.unsigned_max() * b.unsigned_max()
+
+  require a.width == b.width, a.multiply(b).allows(z), 0 <= index < a.width
+  require greatest < 1 << a.width
+
+  claim if least >> index == greatest >> index { z >> index == least >> index }
+}

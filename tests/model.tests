@@ -140,12 +140,11 @@ pub fn column_sum(a: KnownBits, b: KnownBits, sign: Int = 1) -> KnownBits {
 }
 
 // Returns the leading bits that the least and the greatest of these numbers share in two's
-// complement, or no bits if either doesn't fit the width as a signed integer.
-pub fn shared_leading_bits(width: Width, numbers: [i128]) -> KnownBits {
+// complement, or no bits if either doesn't fit the width, whose integers start at `lowest`.
+pub fn shared_leading_bits(width: Width, numbers: [i128], lowest: i128) -> KnownBits {
   sorted = numbers.sorted()
   (least, greatest) = (sorted[0], sorted[sorted.size - 1])
-  half = modulus(width) / 2
-  if least < -half or greatest >= half { return bits("?".repeat(width)) }
+  if least < lowest or greatest >= lowest + modulus(width) { return bits("?".repeat(width)) }
   digits = "{shared_bits(width, [wrap(least, width), wrap(greatest, width)])}"
   (leading, _) = digits.cut('?')
   bits(leading.pad_end(width, '?'))

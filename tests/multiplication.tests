@@ -1,8 +1,8 @@
 import knownbits { KnownBits, Width }
 import random
 import ./model {
-  Sample, best_answer, bits, every_value, members, random_value, shared_leading_bits, to_signed,
-  wrap,
+  Sample, best_answer, bits, every_value, extremes, members, modulus, random_value,
+  shared_leading_bits, to_signed, wrap,
 }
 
 expect bits("0111").multiply(bits("0011")) == bits("0101")
@@ -186,7 +186,7 @@ fn check_signed_product(a: KnownBits, b: KnownBits) {
   (product, width) = (a.multiply(b), a.width)
   reals = members(a).flat_map(x => members(b).map(y => to_signed(x, width) * to_signed(y, width)))
   expect reals.all(real => product.allows(wrap(real, width)))
-  expect knows_at_least(product, shared_leading_bits(width, reals))
+  expect knows_at_least(product, shared_leading_bits(width, reals, lowest: -modulus(width) / 2))
 }
 
 test "a narrow signed product that can't overflow knows its range's leading bits" {
@@ -248,3 +248,51 @@ expect gives("001100??", "00000101", "1111????")
 // (84 to 87) times 3 is 252 to 261, which doesn't.
 expect gives("010101??", "00000011", "????????")
 expect gives("01".repeat(31) + "??", "0".repeat(62) + "11", "?".repeat(64))
+
+// Tries every pair of integers, so the operands can't have many unknown bits.
+fn check_unsigned_product(a: KnownBits, b: KnownBits) {
+  (product, width) = (a.multiply(b), a.width)
+  reals = members(a).flat_map(x => members(b).map(y => i128(x) * i128(y)))
+  expect reals.all(real => product.allows(wrap(real, width)))
+  expect knows_at_least(product, shared_leading_bits(width, reals, lowest: 0))
+}
+
+test "a narrow unsigned product that can't overflow knows its range's leading bits" {
+  for_pairs(each(1..=4), check_unsigned_product)
+}
+
+test "a wide unsigned product that can't overflow knows its range's leading bits" {
+  width = each(5..=64)
+  var rng = random.new(u64(width))
+  for _ in 0..200 {
+    // The sizes add up to about the width, so that products fall on both sides of overflowing.
+    size = 1 + rng.below(width)
+    other_size = (width - size - 1 + rng.below(4)).clamp(1, width)
+    a = nearly_known(edit rng, size).zero_extend(width)
+    b = nearly_known(edit rng, other_size).zero_extend(width)
+    check_unsigned_product(a, b)
+  }
+}
+
+// Returns a run of integers that all have `size` digits, such as 240 to 255.
+fn random_run(edit rng: random.Rng, size: Width) -> KnownBits {
+  var digits = "1"
+  for _ in 0..rng.below(size) {
+    digits += if rng.below(4) == 0 { "0" } else { "1" }
+  }
+
+  bits(digits.pad_end(size, '?'))
+}
+
+test "a widening product knows its range's leading bits, however many bits are unknown" {
+  width = each(2..=64)
+  var rng = random.new(u64(width))
+  for _ in 0..200 {
+    size = 1 + rng.below(width - 1)
+    a = random_run(edit rng, size).zero_extend(width)
+    b = random_run(edit rng, width - size).zero_extend(width)
+    reals = extremes(a).flat_map(x => extremes(b).map(y => i128(x) * i128(y)))
+    expect reals.all(real => a.multiply(b).allows(wrap(real, width)))
+    expect knows_at_least(a.multiply(b), shared_leading_bits(width, reals, lowest: 0))
+  }
+}
