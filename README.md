@@ -56,9 +56,11 @@ width, so -1 in 8 bits is 255. Only `signed_min()` and `signed_max()` return an 
   `10000000` (-128) gives itself, and so does `????????`. The answer's highest bit is known to be zero, and
   `if abs(x) < 0` can be dropped, just when x can't be that integer: its sign is known to be zero, or another
   bit is known to be one.
-- **A product is the same in either order, and keeps a fixed sign if it can't overflow.** Read both
-  operands as signed. If the least and the greatest product fit the width, the answer knows all the leading
-  bits that those two share. So `111111??` (-4 to -1) times itself, which is 1 to 16, is `000?????`.
+- **A product is the same in either order, and keeps its leading bits if it can't overflow.** Read both
+  operands as signed, or both as unsigned. If the least and the greatest product fit the width, the answer knows
+  all the leading bits that those two share. If they fit both ways, it knows both sets of bits.
+  - `111111??` (-4 to -1) times itself is 1 to 16, and gives `000?????`.
+  - `0011????` (48 to 63) times `00000011` is 144 to 189, which only fits as unsigned, and gives `10??????`.
 - **Multiplication may leave other fixed bits unknown.**
   - A product that can overflow may miss all of them. `01111?` times `1111?1` always starts with `100`, but
     no bit is known.
@@ -125,7 +127,8 @@ best_answers.stet and proved.stet.
 - An absolute value's highest bit is known to be zero exactly when the operand doesn't allow the most negative
   integer. If the operand's sign is known to be zero, `abs()` returns it unchanged.
 - A product is the same in either order. If no signed product of the allowed integers overflows the width, it
-  knows every leading bit that the least and the greatest of them share.
+  knows every leading bit that the least and the greatest of them share. The same goes for the unsigned
+  products.
 - A join allows all that either side does, and knows just the bits that they agree on. Order and grouping
   don't matter.
 - `unknown`, `constant` and `from_masks` hold exactly the bits that they're given, and the last two fail

@@ -1,8 +1,8 @@
 // Wrapping multiplication. It may leave a bit unknown that's the same in every product.
 part of knownbits
 
-// Long multiplication loses different bits in each order, and often loses the sign, which the range
-// of the signed products keeps. So this puts together what all three know.
+// Long multiplication loses different bits in each order, and often loses the leading bits, which
+// the range of the products keeps. So this puts together what all three know.
 pub fn KnownBits.multiply(self, other: KnownBits) -> KnownBits {
   require @width == other.width
 
@@ -26,22 +26,18 @@ pub fn KnownBits.multiply(self, other: KnownBits) -> KnownBits {
   if @unknowns() | other.unknowns() == 0 {
     prove @value() == @ones and other.value() == other.ones
     proof product_wraps(@ones, other.ones, @width)
+    proof nothing_blurred(@width, @ones *% other.ones)
     return blurred(@width, @ones *% other.ones, 0)
   }
 
   total = @long_multiply(other).meet(other.long_multiply(self))
-
-  // The steps can overestimate how far a carry gets, so that 8 bits times 8 would seem to need 17.
-  possible = product_mask(@maybe_ones, other.maybe_ones)
-  answer = total.narrowed(@width, possible)
+  answer = total.truncate(@width)
   prove every x: u64, y: u64 {
     if @allows(x) and other.allows(y) { answer.allows(wrapped(x * y, @width)) }
   } by {
-    parts_are_allowed(self, x)
-    parts_are_allowed(other, y)
-
-    // The mask clears no bit that a product can have.
-    prove (x *% y) & ~possible == 0
+    prove total.allows(x *% y)
+    product_wraps(x, y, @width)
+    sum_wraps(x *% y, 0, @width)
   }
 
   answer.meet(@range_multiply(other))
@@ -58,9 +54,60 @@ fn KnownBits.meet(self, other: KnownBits) -> KnownBits {
   KnownBits { width: @width, ones: @ones | other.ones, maybe_ones: @maybe_ones & other.maybe_ones }
 }
 
-// Returns the leading bits that the least and the greatest signed product share, or no bits if a
-// product can overflow.
+// Returns the leading bits that the range of the products fixes. A product may fit the width as
+// unsigned and overflow as signed, or the other way around, so this reads the operands both ways.
 fn KnownBits.range_multiply(self, other: KnownBits) -> KnownBits {
+  require @width == other.width
+
+  claim result.width == @width
+  claim every x: u64, y: u64 {
+    if @allows(x) and other.allows(y) { result.allows(wrapped(x * y, @width)) }
+  }
+
+  claim every z: u64 {
+    if result.allows(z) {
+      @signed_leading_bits(other).allows(z) and @unsigned_leading_bits(other).allows(z)
+    }
+  }
+
+  // If neither operand can be negative, the signed range is the same one, and would only take time.
+  if (@maybe_ones | other.maybe_ones) < sign_bit(@width) {
+    proof signed_range_adds_nothing(self, other)
+    return @unsigned_leading_bits(other)
+  }
+
+  prove @allows(@ones) and other.allows(other.ones)
+  @signed_leading_bits(other).meet(@unsigned_leading_bits(other))
+}
+
+// Returns the leading bits that the least and the greatest unsigned product share, or no bits if a
+// product can overflow.
+fn KnownBits.unsigned_leading_bits(self, other: KnownBits) -> KnownBits {
+  claim result.width == @width
+  claim every x: u64, y: u64 {
+    if @allows(x) and other.allows(y) { result.allows(wrapped(x * y, @width)) }
+  }
+
+  greatest = @maybe_ones.checked_mul(other.maybe_ones) else return KnownBits.unknown(@width)
+  if greatest > all_ones(@width) { return KnownBits.unknown(@width) }
+  proof products_keep_order(@ones, @maybe_ones, other.ones, other.maybe_ones)
+  least = @ones * other.ones
+  answer = leading_bits(@width, least, greatest)
+  prove every x: u64, y: u64 {
+    if @allows(x) and other.allows(y) { answer.allows(wrapped(x * y, @width)) }
+  } by {
+    parts_are_allowed(self, x)
+    parts_are_allowed(other, y)
+    products_keep_order(@ones, x, other.ones, y)
+    products_keep_order(x, @maybe_ones, y, other.maybe_ones)
+    unsigned_range_is_allowed(@width, least, x * y, greatest)
+  }
+
+  answer
+}
+
+// Does the same for the signed products.
+fn KnownBits.signed_leading_bits(self, other: KnownBits) -> KnownBits {
   require @width == other.width
 
   claim result.width == @width
@@ -71,12 +118,12 @@ fn KnownBits.range_multiply(self, other: KnownBits) -> KnownBits {
   (least, greatest) = @product_range(other) else return KnownBits.unknown(@width)
   highest = Int(all_ones(@width) >> 1)
   if least < -highest - 1 or greatest > highest { return KnownBits.unknown(@width) }
-  answer = leading_bits(@width, least, greatest)
+  answer = leading_bits(@width, u64.wrap(least), u64.wrap(greatest))
   prove every x: u64, y: u64 {
     if @allows(x) and other.allows(y) { answer.allows(wrapped(x * y, @width)) }
   } by {
     // The answer allows the signed product, which wraps to the same bits as the unsigned one.
-    prove answer.allows(wrapped(signed(x, @width) * signed(y, @width), @width))
+    signed_range_is_allowed(@width, least, signed(x, @width) * signed(y, @width), greatest)
     signs_wrap_away(x, y, @width)
   }
 
@@ -113,17 +160,9 @@ fn KnownBits.product_range(self, other: KnownBits) -> (Int, Int)? {
   (least, greatest)
 }
 
-// Returns the leading bits that two signed integers share, as does every integer between them.
-fn leading_bits(width: Width, least: Int, greatest: Int) -> KnownBits {
-  claim result.width == width
-  claim every n: Int {
-    if least <= n <= greatest { result.allows(wrapped(n, width)) }
-  } by {
-    range_shares_leading_bits(least, n, greatest)
-    signed_wraps(n, width)
-  }
-
-  blurred(width, u64.wrap(least), low_bits(u64.wrap(least) ^ u64.wrap(greatest)))
+// Returns the leading bits that two words share, as does every integer between them.
+fn leading_bits(width: Width, least: u64, greatest: u64) -> KnownBits {
+  blurred(width, least, low_bits(least ^ greatest))
 }
 
 // Write x as the known ones of self plus the rest of x, and y in the same way. Then
@@ -205,29 +244,6 @@ fn KnownBits.add_product(self, factor: KnownBits, choices: u64) -> KnownBits {
   }
 
   total
-}
-
-// Cuts a word down to `width` bits, given that it only has bits that are in `possible`.
-fn KnownBits.narrowed(self, width: Width, possible: u64) -> KnownBits {
-  claim result.width == width
-  claim every x: u64 {
-    if @allows(x) and x & ~possible == 0 { result.allows(x & all_ones(width)) }
-  }
-
-  mask = all_ones(width) & possible
-  KnownBits { width, ones: @ones & mask, maybe_ones: @maybe_ones & mask }
-}
-
-// Returns the bits that can be set in a product of two numbers that are at most a and b.
-fn product_mask(a: u64, b: u64) -> u64 {
-  claim every x: u64, y: u64 {
-    if x <= a and y <= b { (x *% y) & ~result == 0 }
-  } by {
-    if 0 < a * b <= u64.max_value() { bit_width_covers(u64(x * y), u64(a * b)) }
-  }
-
-  greatest = a.checked_mul(b) else return u64.max_value()
-  low_bits(greatest)
 }
 
 // Returns x's highest one and every bit below it.

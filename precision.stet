@@ -180,7 +180,7 @@ pub proof fn multiply_keeps_leading_bits(
 
   product_range_is_tight(a, b, least, greatest)
   if a.product_range(b) is some((low, high)) {
-    prove a.range_multiply(b) == leading_bits(width, low, high)
+    prove a.signed_leading_bits(b) == leading_bits(width, u64.wrap(low), u64.wrap(high))
     if wrapped(least, width) >> index == wrapped(greatest, width) >> index {
       inner_range_shares_more(width, least, low, high, greatest, z, index)
     }
@@ -196,4 +196,10 @@ pub proof fn multiply_keeps_unsigned_leading_bits(a: KnownBits, b: KnownBits, z:
   require greatest < 1 << a.width
 
   claim if least >> index == greatest >> index { z >> index == least >> index }
+
+  prove least <= greatest <= all_ones(a.width)
+  prove a.unsigned_leading_bits(b) == leading_bits(a.width, u64(least), u64(greatest))
+  if least >> index == greatest >> index {
+    leading_bits_are_known(a.width, u64(least), u64(greatest), z, index)
+  }
 }

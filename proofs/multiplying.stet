@@ -28,18 +28,18 @@ proof fn one_row(start: u64, x: u64, y: u64, rest: u64) {
   prove next == done or next == done + (1 << place)
 }
 
-proof fn bit_width_covers(x: u64, greatest: u64) {
-  require x <= greatest, greatest != 0
-
-  claim x & ~all_ones(greatest.bit_width()) == 0
-}
-
 proof fn parts_are_allowed(known: KnownBits, x: u64) {
   require known.allows(x)
 
   claim (x & ~known.ones) & ~known.unknowns() == 0
   claim known.ones & ~x == 0
-  claim x <= known.maybe_ones
+  claim known.ones <= x <= known.maybe_ones
+}
+
+proof fn products_keep_order(x: u64, greater_x: u64, y: u64, greater_y: u64) {
+  require x <= greater_x, y <= greater_y
+
+  claim x * y <= greater_x * greater_y
 }
 
 proof fn product_is_between(low: Int, n: Int, high: Int, factor: Int) {
@@ -57,6 +57,48 @@ proof fn range_shares_leading_bits(least: Int, n: Int, greatest: Int) {
   require Int.min_value() <= least <= n <= greatest <= Int.max_value()
 
   claim agree(u64.wrap(n), u64.wrap(least), low_bits(u64.wrap(least) ^ u64.wrap(greatest)))
+}
+
+proof fn signed_range_is_allowed(width: Width, least: Int, n: Int, greatest: Int) {
+  require Int.min_value() <= least <= n <= greatest <= Int.max_value()
+
+  claim leading_bits(width, u64.wrap(least), u64.wrap(greatest)).allows(wrapped(n, width))
+
+  range_shares_leading_bits(least, n, greatest)
+  signed_wraps(n, width)
+}
+
+proof fn unsigned_range_is_allowed(width: Width, least: u64, n: u64, greatest: u64) {
+  require least <= n <= greatest
+
+  claim leading_bits(width, least, greatest).allows(wrapped(n, width))
+
+  prove agree(n, least, low_bits(least ^ greatest)) by bits
+
+  sum_wraps(n, 0, width)
+}
+
+proof fn signed_range_adds_nothing(a: KnownBits, b: KnownBits) {
+  require a.width == b.width, (a.maybe_ones | b.maybe_ones) < sign_bit(a.width)
+
+  claim a.signed_leading_bits(b) == a.unsigned_leading_bits(b)
+    or a.signed_leading_bits(b) == KnownBits.unknown(a.width)
+
+  bounds_are_unsigned(a)
+  bounds_are_unsigned(b)
+  products_keep_order(a.ones, a.ones, b.ones, b.maybe_ones)
+  products_keep_order(a.ones, a.maybe_ones, b.ones, b.ones)
+  products_keep_order(a.ones, a.maybe_ones, b.maybe_ones, b.maybe_ones)
+  products_keep_order(a.maybe_ones, a.maybe_ones, b.ones, b.maybe_ones)
+  prove if a.product_range(b) is some((least, greatest)) {
+    least == a.ones * b.ones and greatest == a.maybe_ones * b.maybe_ones
+  }
+}
+
+proof fn bounds_are_unsigned(a: KnownBits) {
+  require a.maybe_ones < sign_bit(a.width)
+
+  claim a.signed_min() == a.ones and a.signed_max() == a.maybe_ones and a.ones <= a.maybe_ones
 }
 
 // Bounds on every signed product are also bounds on the four that product_range works out.
@@ -86,7 +128,7 @@ proof fn inner_range_shares_more(
   index: Int,
 ) {
   require -(1 << (width - 1)) <= least <= low <= high <= greatest < 1 << (width - 1)
-  require leading_bits(width, low, high).allows(z), 0 <= index < width
+  require leading_bits(width, u64.wrap(low), u64.wrap(high)).allows(z), 0 <= index < width
   require wrapped(least, width) >> index == wrapped(greatest, width) >> index
 
   claim z >> index == wrapped(least, width) >> index
@@ -94,7 +136,9 @@ proof fn inner_range_shares_more(
   leading_bits_survive_wrapping(least, greatest, width, index)
   prove low >> index == least >> index and high >> index == least >> index
   leading_bits_survive_wrapping(least, low, width, index)
-  leading_bits_are_known(width, low, high, z, index)
+  prove u64.wrap(low) >> index == u64.wrap(high) >> index
+  signed_wraps(low, width)
+  leading_bits_are_known(width, u64.wrap(low), u64.wrap(high), z, index)
 }
 
 proof fn leading_bits_survive_wrapping(m: Int, n: Int, width: Width, index: Int) {
@@ -106,19 +150,17 @@ proof fn leading_bits_survive_wrapping(m: Int, n: Int, width: Width, index: Int)
   signed_wraps(n, width)
 }
 
-proof fn leading_bits_are_known(width: Width, low: Int, high: Int, z: u64, index: Int) {
-  require Int.min_value() <= low <= high <= Int.max_value(), 0 <= index < width
-  require leading_bits(width, low, high).allows(z), low >> index == high >> index
+proof fn leading_bits_are_known(width: Width, low: u64, high: u64, z: u64, index: Int) {
+  require leading_bits(width, low, high).allows(z), 0 <= index < width
+  require low >> index == high >> index
 
-  claim z >> index == wrapped(low, width) >> index
+  claim z >> index == (low & all_ones(width)) >> index
 
-  prove (u64.wrap(low) ^ u64.wrap(high)) >> index == 0
-  prove low_bits(u64.wrap(low) ^ u64.wrap(high)) >> index == 0
+  prove (low ^ high) >> index == 0
+  prove low_bits(low ^ high) >> index == 0
 
-  signed_wraps(low, width)
-  spec unknowns = low_bits(u64.wrap(low) ^ u64.wrap(high))
-  blurred_agrees(width, u64.wrap(low), unknowns, z)
-  high_bits_agree(z, wrapped(low, width), unknowns, index)
+  blurred_agrees(width, low, low_bits(low ^ high), z)
+  high_bits_agree(z, low & all_ones(width), low_bits(low ^ high), index)
 }
 
 proof fn high_bits_agree(x: u64, y: u64, unknowns: u64, index: Int) {

@@ -61,6 +61,12 @@ proof fn blurred_agrees(width: Width, value: u64, unknowns: u64, x: u64) {
   claim agree(x, value & all_ones(width), unknowns)
 }
 
+proof fn nothing_blurred(width: Width, value: u64) {
+  claim every x: u64 {
+    blurred(width, value, 0).allows(x) == (x == value & all_ones(width))
+  }
+}
+
 proof fn blurred_bit(width: Width, value: u64, unknowns: u64, x: u64, index: Int) {
   require blurred(width, value, unknowns).allows(x), 0 <= index < width
 
