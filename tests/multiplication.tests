@@ -296,3 +296,12 @@ test "a widening product knows its range's leading bits, however many bits are u
     expect knows_at_least(a.multiply(b), shared_leading_bits(width, reals, lowest: 0))
   }
 }
+
+// (124 to 127, or -4 to -1) times -1, and (4 to 7, or 36 to 39) times -1.
+expect gives("?11111??", "11111111", "?0000???")
+expect gives("00?001??", "11111111", "11?11???")
+expect gives("?" + "1".repeat(61) + "??", "1".repeat(64), "?" + "0".repeat(60) + "???")
+
+// The most negative integer is its own negation.
+expect gives("?0000000", "11111111", "?0000000")
+expect gives("?", "1", "?")
