@@ -36,6 +36,8 @@
     operand as signed, and subtracts a negative integer from zero, wrapping at the width.
 14. An absolute value's highest bit is known to be zero, unless the operand allows the most negative integer
     (see the open question). An operand whose sign is known to be zero comes back unchanged.
+15. Multiplying by a fully known -1 tells me just what subtracting from zero does, at every width, even if the
+    other operand allows the most negative integer.
 
 ## Other rules
 - A product knows every bit that long multiplication finds, with either operand first. The tests'

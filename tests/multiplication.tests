@@ -1,8 +1,8 @@
 import knownbits { KnownBits, Width }
 import random
 import ./model {
-  Sample, best_answer, bits, every_value, extremes, members, modulus, random_value,
-  shared_leading_bits, to_signed, wrap,
+  Sample, best_answer, bits, column_sum, every_value, extremes, members, modulus, near,
+  random_value, shared_leading_bits, to_signed, wrap,
 }
 
 expect bits("0111").multiply(bits("0011")) == bits("0101")
@@ -305,3 +305,25 @@ expect gives("?" + "1".repeat(61) + "??", "1".repeat(64), "?" + "0".repeat(60) +
 // The most negative integer is its own negation.
 expect gives("?0000000", "11111111", "?0000000")
 expect gives("?", "1", "?")
+
+// The model's difference is the best answer, and doesn't come from the package.
+fn check_times_minus_one(a: KnownBits) {
+  (zero, minus_one) = (bits("0".repeat(a.width)), bits("1".repeat(a.width)))
+  expect a.multiply(minus_one) == zero.subtract(a) and minus_one.multiply(a) == zero.subtract(a)
+  expect a.multiply(minus_one) == column_sum(zero, a, sign: -1)
+}
+
+test "multiplying a narrow operand by -1 is the same as subtracting it from zero" {
+  for a in every_value(each(1..=7)) { check_times_minus_one(a) }
+}
+
+test "multiplying a wide operand by -1 is the same as subtracting it from zero" {
+  width = each(8..=64)
+  var rng = random.new(u64(width))
+  for _ in 0..100 {
+    check_times_minus_one(any_operand(edit rng, width))
+
+    // This one allows the most negative integer, whose product overflows.
+    check_times_minus_one(near(edit rng, u64(1) << (width - 1), width))
+  }
+}
