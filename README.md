@@ -61,6 +61,8 @@ width, so -1 in 8 bits is 255. Only `signed_min()` and `signed_max()` return an 
   all the leading bits that those two share. If they fit both ways, it knows both sets of bits.
   - `111111??` (-4 to -1) times itself is 1 to 16, and gives `000?????`.
   - `0011????` (48 to 63) times `00000011` is 144 to 189, which only fits as unsigned, and gives `10??????`.
+- **Multiplying by -1 is the same as subtracting from zero,** so it knows every fixed bit. `?11111??` times
+  `11111111` is `?0000???`.
 - **Multiplication may leave other fixed bits unknown.**
   - A product that can overflow may miss all of them. `01111?` times `1111?1` always starts with `100`, but
     no bit is known.
@@ -129,6 +131,7 @@ best_answers.stet and proved.stet.
 - A product is the same in either order. If no signed product of the allowed integers overflows the width, it
   knows every leading bit that the least and the greatest of them share. The same goes for the unsigned
   products.
+- If either operand is the fully known -1, the product equals zero minus the other operand.
 - A join allows all that either side does, and knows just the bits that they agree on. Order and grouping
   don't matter.
 - `unknown`, `constant` and `from_masks` hold exactly the bits that they're given, and the last two fail
@@ -160,7 +163,7 @@ pair of widths, and on indexes and widths at and beyond each end of their range.
 
 ## What's only tested
 
-- How precise a product of partly known operands is, beyond the leading bits above:
+- How precise a product of partly known operands is, beyond the leading bits and the products by -1 above:
   - It's the best possible for 99.0% of all pairs of 4-bit operands.
   - On samples of 16, 32 and 64 bits with up to four unknown bits in each operand, it finds at least 98% of
     the fixed bits overall, though a single product may miss all of its own. With more unknown bits the best

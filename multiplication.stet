@@ -1,8 +1,6 @@
 // Wrapping multiplication. It may leave a bit unknown that's the same in every product.
 part of knownbits
 
-// Long multiplication loses different bits in each order, and often loses the leading bits, which
-// the range of the products keeps. So this puts together what all three know.
 pub fn KnownBits.multiply(self, other: KnownBits) -> KnownBits {
   require @width == other.width
 
@@ -13,7 +11,50 @@ pub fn KnownBits.multiply(self, other: KnownBits) -> KnownBits {
 
   claim if @unknowns() | other.unknowns() == 0 { result.unknowns() == 0 }
 
-  // precision.stet says what this means for a caller.
+  // precision.stet says what these mean for a caller.
+  claim if other.is_minus_one() { result == @negate() }
+  claim if @is_minus_one() { result == other.negate() }
+  claim every z: u64 {
+    if result.allows(z) { @range_multiply(other).allows(z) }
+  }
+
+  // Constants need only one multiplication, and would otherwise take several times as long.
+  if @unknowns() | other.unknowns() == 0 {
+    prove @value() == @ones and other.value() == other.ones
+    prove @range_multiply(other).allows(wrapped(@ones * other.ones, @width))
+    proof product_wraps(@ones, other.ones, @width)
+    proof nothing_blurred(@width, @ones *% other.ones)
+    proof known_negation_is_the_product(self, other)
+    proof known_negation_is_the_product(other, self)
+    return blurred(@width, @ones *% other.ones, 0)
+  }
+
+  // A product by -1 is a negation, which knows every fixed bit.
+  if other.is_minus_one() {
+    proof negation_is_the_best_product(self, other)
+    return @negate()
+  }
+
+  if @is_minus_one() {
+    proof negation_is_the_best_product(other, self)
+    return other.negate()
+  }
+
+  @general_multiply(other)
+}
+
+fn KnownBits.is_minus_one(self) -> Bool { @ones == all_ones(@width) }
+
+// Long multiplication loses different bits in each order, and often loses the leading bits, which
+// the range of the products keeps. So this puts together what all three know.
+fn KnownBits.general_multiply(self, other: KnownBits) -> KnownBits {
+  require @width == other.width
+
+  claim result.width == @width
+  claim every x: u64, y: u64 {
+    if @allows(x) and other.allows(y) { result.allows(wrapped(x * y, @width)) }
+  }
+
   claim every z: u64 {
     if result.allows(z) { @range_multiply(other).allows(z) }
   }
@@ -21,14 +62,6 @@ pub fn KnownBits.multiply(self, other: KnownBits) -> KnownBits {
   // The operands' known ones give one real product, so the three parts never contradict each other.
   prove @allows(@ones) and other.allows(other.ones)
   prove @range_multiply(other).allows(wrapped(@ones * other.ones, @width))
-
-  // Constants need only one multiplication, and would otherwise take several times as long.
-  if @unknowns() | other.unknowns() == 0 {
-    prove @value() == @ones and other.value() == other.ones
-    proof product_wraps(@ones, other.ones, @width)
-    proof nothing_blurred(@width, @ones *% other.ones)
-    return blurred(@width, @ones *% other.ones, 0)
-  }
 
   total = @long_multiply(other).meet(other.long_multiply(self))
   answer = total.truncate(@width)

@@ -203,3 +203,33 @@ pub proof fn multiply_keeps_unsigned_leading_bits(a: KnownBits, b: KnownBits, z:
     leading_bits_are_known(a.width, u64(least), u64(greatest), z, index)
   }
 }
+
+// A product by -1 loses nothing, since it's the same as a difference.
+pub proof fn times_minus_one_is_zero_minus(a: KnownBits, minus_one: KnownBits, zero: KnownBits) {
+  require minus_one.width == a.width, minus_one.value() == wrapped(-1, a.width)
+  require zero.width == a.width, zero.value() == 0
+
+  claim a.multiply(minus_one) == zero.subtract(a)
+  claim minus_one.multiply(a) == zero.subtract(a)
+
+  signed_wraps(-1, a.width)
+  prove minus_one.is_minus_one()
+  prove zero.subtract(a) == a.negate()
+}
+
+// What a product loses doesn't depend on the order of its operands.
+pub proof fn products_ignore_order(a: KnownBits, b: KnownBits) {
+  require a.width == b.width
+
+  claim a.multiply(b) == b.multiply(a)
+
+  if a.is_minus_one() or b.is_minus_one() {
+    prove if a.is_minus_one() and b.is_minus_one() { a == b }
+  } else if a.unknowns() | b.unknowns() == 0 {
+    prove a.ones *% b.ones == b.ones *% a.ones
+    prove a.multiply(b) == blurred(a.width, a.ones *% b.ones, 0)
+    prove b.multiply(a) == blurred(a.width, b.ones *% a.ones, 0)
+  } else {
+    general_products_ignore_order(a, b)
+  }
+}

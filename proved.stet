@@ -1,5 +1,5 @@
 // Laws that take several calls to state. Each operation's own claims are beside its code.
-import ./knownbits { Comparison, KnownBits, Shift, Width, complement, fits, holds, wrapped }
+import ./knownbits { Comparison, KnownBits, Shift, Width, complement, fits, holds }
 
 // Nearly every claim is worded with `allows` or ==, so these two say what those mean.
 
@@ -23,20 +23,6 @@ pub proof fn joins_ignore_order_and_grouping(a: KnownBits, b: KnownBits, c: Know
   claim a.join(b) == b.join(a)
   claim a.join(b).join(c) == a.join(b.join(c))
   claim a.join(a) == a
-}
-
-pub proof fn products_ignore_order(a: KnownBits, b: KnownBits) {
-  require a.width == b.width
-
-  claim a.multiply(b) == b.multiply(a)
-}
-
-pub proof fn times_minus_one_is_zero_minus(a: KnownBits, minus_one: KnownBits, zero: KnownBits) {
-  require minus_one.width == a.width, minus_one.value() == wrapped(-1, a.width)
-  require zero.width == a.width, zero.value() == 0
-
-  claim a.multiply(minus_one) == zero.subtract(a)
-  claim minus_one.multiply(a) == zero.subtract(a)
 }
 
 // A bitwise operation loses nothing, since each integer that its answer allows is a real result.

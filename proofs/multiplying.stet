@@ -168,3 +168,104 @@ proof fn high_bits_agree(x: u64, y: u64, unknowns: u64, index: Int) {
 
   claim x >> index == y >> index
 }
+
+proof fn ranges_ignore_order(a: KnownBits, b: KnownBits) {
+  require a.width == b.width
+
+  claim a.range_multiply(b) == b.range_multiply(a)
+
+  prove a.product_range(b) == b.product_range(a)
+  prove a.signed_leading_bits(b) == b.signed_leading_bits(a)
+  prove a.unsigned_leading_bits(b) == b.unsigned_leading_bits(a)
+}
+
+proof fn general_products_ignore_order(a: KnownBits, b: KnownBits) {
+  require a.width == b.width
+
+  claim a.general_multiply(b) == b.general_multiply(a)
+
+  // Both orders put together the same three parts.
+  spec (first, second) = (a.long_multiply(b), b.long_multiply(a))
+  prove a.allows(a.ones) and b.allows(b.ones)
+  prove first.allows(a.ones *% b.ones) and second.allows(b.ones *% a.ones)
+  prove first.meet(second) == second.meet(first)
+  ranges_ignore_order(a, b)
+}
+
+// Negating allows each product by -1, and knows all that their range does.
+proof fn negation_is_the_best_product(a: KnownBits, b: KnownBits) {
+  require a.width == b.width, b.is_minus_one()
+
+  claim every x: u64, y: u64 {
+    if a.allows(x) and b.allows(y) { a.negate().allows(wrapped(x * y, a.width)) }
+  } by {
+    prove y == all_ones(a.width)
+    minus_one_negates(x, a.width)
+    negating_allows(a, x)
+  }
+
+  claim every z: u64 {
+    if a.negate().allows(z) {
+      a.range_multiply(b).allows(z) and b.range_multiply(a).allows(z)
+    }
+  } by {
+    negation_knows_the_most(a, a.range_multiply(b), z)
+    negation_knows_the_most(a, b.range_multiply(a), z)
+  }
+
+  prove b.allows(all_ones(a.width))
+  prove every x: u64 {
+    if a.allows(x) {
+      a.range_multiply(b).allows(wrapped(0 - x, a.width))
+        and b.range_multiply(a).allows(wrapped(0 - x, a.width))
+    }
+  } by {
+    minus_one_negates(x, a.width)
+  }
+}
+
+proof fn known_negation_is_the_product(a: KnownBits, b: KnownBits) {
+  require a.width == b.width, a.unknowns() == 0
+
+  claim if b.is_minus_one() { a.negate() == blurred(a.width, a.ones *% b.ones, 0) }
+
+  minus_one_negates(a.ones, a.width)
+  product_wraps(a.ones, b.ones, a.width)
+  difference_wraps(0, a.ones, a.width)
+  prove a.negate() == blurred(a.width, 0 -% a.ones, 0)
+}
+
+proof fn minus_one_negates(x: u64, width: Width) {
+  claim wrapped(x * all_ones(width), width) == wrapped(0 - x, width)
+
+  prove all_ones(width) == (1 << width) - 1
+}
+
+// Each bit of z comes from a real negation, so a value that allows all of those allows z.
+proof fn negation_knows_the_most(a: KnownBits, other: KnownBits, z: u64) {
+  require other.width == a.width, a.negate().allows(z)
+  require every x: u64 {
+    if a.allows(x) { other.allows(wrapped(0 - x, a.width)) }
+  }
+
+  claim other.allows(z)
+
+  spec zero = KnownBits { width: a.width, ones: 0, maybe_ones: 0 }
+  prove every index in 0..a.width {
+    any x: u64 { other.allows(x) and has_bit(x, index) == has_bit(z, index) }
+  } by {
+    subtract_is_precise(zero, a, z, index)
+  }
+
+  allowed_fits(a.negate(), z)
+  allowed_bit_by_bit(other, z)
+}
+
+proof fn allowed_bit_by_bit(a: KnownBits, z: u64) {
+  require fits(z, a.width)
+  require every index in 0..a.width {
+    any x: u64 { a.allows(x) and has_bit(x, index) == has_bit(z, index) }
+  }
+
+  claim a.allows(z)
+}
