@@ -54,7 +54,7 @@ test "a wide product of nearly known operands finds most of the bits that are fi
 
 test "wide products with many unknown bits lose no more precision than they do today" {
   // Brute force is out of reach here, so this counts the bits that 1,000 products know.
-  (width, least_found) = each((16, 5411), (32, 8724), (64, 11_973))
+  (width, least_found) = each((16, 5450), (32, 8750), (64, 12_045))
   var rng = random.new(u64(width)), found = 0
   for _ in 0..1000 {
     product = random_value(edit rng, width).multiply(random_value(edit rng, width))
