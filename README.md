@@ -63,7 +63,8 @@ width, so -1 in 8 bits is 255. Only `signed_min()` and `signed_max()` return an 
   - `0011????` (48 to 63) times `00000011` is 144 to 189, which only fits as unsigned, and gives `10??????`.
 - **Multiplying by -1 is the same as subtracting from zero,** so it knows every fixed bit. `?11111??` times
   `11111111` is `?0000???`.
-- **Multiplication may leave other fixed bits unknown.**
+- **Beyond what's promised here, any product may miss fixed bits, whether or not it overflows.**
+  - `000011??` (12 to 15) times `00001111` is 180 to 225, and always `1???0???`, but gives `1???????`.
   - A product that can overflow may miss all of them. `01111?` times `1111?1` always starts with `100`, but
     no bit is known.
   - Knowing more of an operand may give a product that knows less. `011?1?` times `0000?1` is
@@ -163,12 +164,17 @@ pair of widths, and on indexes and widths at and beyond each end of their range.
 
 ## What's only tested
 
-- How precise a product of partly known operands is, beyond the leading bits and the products by -1 above:
-  - It's the best possible for 99.0% of all pairs of 4-bit operands.
-  - On samples of 16, 32 and 64 bits with up to four unknown bits in each operand, it finds at least 98% of
-    the fixed bits overall, though a single product may miss all of its own. With more unknown bits the best
-    answer isn't worked out, and a test just checks that it knows as many bits as it does today.
-  - On all pairs of 64-bit operands whose upper 60 bits are all zeros or all ones, it finds 99.9% of the
+- How precise a product of partly known operands is, beyond the leading bits and the products by -1 above. The
+  figures are approximate measurements of the samples described, and aren't floors. Other operands may do worse,
+  and a single product may miss all of its fixed bits.
+  - It's the best possible for about 99% of all pairs of 4-bit operands.
+  - On 1,000 pairs at each of 16, 32 and 64 bits, with up to four unknown bits in each operand, it finds about 98%
+    to 99% of the fixed bits. Those operands often have long runs of one digit. On 5,000 pairs of evenly random
+    64-bit operands, measured by hand, it found about 98% with up to four unknown bits each, and about 97% with
+    exactly four.
+  - With more unknown bits the best answer isn't worked out, and a test just checks that it knows as many bits
+    as it does today.
+  - On all pairs of 64-bit operands whose upper 60 bits are all zeros or all ones, it finds about 99.9% of the
     fixed bits.
   - It knows all that long multiplication does, with either operand first. That's tried on all pairs of up to
     4 bits, and on samples of up to 64.

@@ -32,6 +32,10 @@ test "x < x isn't found to be impossible, as README.md warns" {
 
 // These aren't the best answers. If a change improves them, README.md needs other examples.
 test "the products that README.md warns about are as it says" {
+  (small, fifteen) = (bits("000011??"), bits("00001111"))
+  expect best_answer(small, fifteen, (x, y) => x * y) == bits("1???0???")
+  expect small.multiply(fifteen) == bits("1???????")
+
   (a, b) = (bits("01111?"), bits("1111?1"))
   expect best_answer(a, b, (x, y) => wrap(x * y, 6)) == bits("100???")
   expect a.multiply(b) == bits("??????")
