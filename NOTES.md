@@ -1,13 +1,7 @@
 # Notes
 
 ## Open questions
-- **Is it right that an absolute value's highest bit isn't always known to be zero?** The ticket "Absolute
-  value" says that it always is, but also that a negative integer is subtracted from zero as `subtract` does
-  it. That wraps the most negative integer to itself: in 8 bits, -128 gives -128. Calling the bit zero would
-  rule out that result, against rule 1 and SPEC.md. So rule 1 is kept, on just the operands that allow that
-  integer: `10000000` gives `10000000`, and `????????` gives `????????`, so `if abs(x) < 0` can't be dropped
-  for a wholly unknown x. A language in which that overflow is undefined or traps could drop it, but would
-  need a separate call that leaves that integer out. Is one wanted?
+None.
 
 ## Rules that must always hold
 1. No possible result is ever ruled out. If I run an operation on any integers that its inputs allow,
@@ -34,8 +28,8 @@
 12. Otherwise I learn every bit that's the same in all the integers that fit, however wide they are.
 13. An absolute value never calls a bit unknown when it's fixed, however wide the integer is. It reads its
     operand as signed, and subtracts a negative integer from zero, wrapping at the width.
-14. An absolute value's highest bit is known to be zero, unless the operand allows the most negative integer
-    (see the open question). An operand whose sign is known to be zero comes back unchanged.
+14. An absolute value's highest bit is known to be zero, unless the operand allows the most negative integer.
+    An operand whose sign is known to be zero comes back unchanged.
 15. Multiplying by a fully known -1 tells me just what subtracting from zero does, at every width, even if the
     other operand allows the most negative integer.
 

@@ -56,3 +56,11 @@
 5. README.md's "at least 98% of the fixed bits" is true of the tests' samples, but isn't a floor. On 3,000 new
    pairs of random 64-bit operands with up to four unknown bits each, products found 97.9%. With exactly four
    each, they found 97.3%.
+
+## 2027-01-07: the owner has settled all five
+
+- 1 to 3 stay as they are. An absolute value wraps the most negative integer, with no separate call, and an
+  oversized shift moves every bit out. README.md keeps both warnings about products.
+- 4 is mended for a product by -1, and for the leading bits of one that fits as unsigned. README.md says that any
+  product may miss other fixed bits.
+- 5 is mended in README.md, which gives its figures as measurements.
