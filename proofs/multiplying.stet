@@ -163,6 +163,18 @@ proof fn leading_bits_are_known(width: Width, low: u64, high: u64, z: u64, index
   high_bits_agree(z, low & all_ones(width), low_bits(low ^ high), index)
 }
 
+proof fn unsigned_bits_are_known(width: Width, low: u64, high: u64, z: u64, index: Int) {
+  require leading_bits(width, low, high).allows(z), 0 <= index < width
+  require low <= all_ones(width), low >> index == high >> index
+
+  claim z >> index == low >> index
+
+  // A number that fits the width is left alone by its mask.
+  prove low & all_ones(width) == low
+
+  leading_bits_are_known(width, low, high, z, index)
+}
+
 proof fn high_bits_agree(x: u64, y: u64, unknowns: u64, index: Int) {
   require 0 <= index < 64, agree(x, y, unknowns), unknowns >> index == 0
 
