@@ -61,7 +61,6 @@ fn KnownBits.general_multiply(self, other: KnownBits) -> KnownBits {
 
   // The operands' known ones give one real product, so the three parts never contradict each other.
   prove @allows(@ones) and other.allows(other.ones)
-  prove @range_multiply(other).allows(wrapped(@ones * other.ones, @width))
 
   total = @long_multiply(other).meet(other.long_multiply(self))
   answer = total.truncate(@width)
@@ -69,8 +68,6 @@ fn KnownBits.general_multiply(self, other: KnownBits) -> KnownBits {
     if @allows(x) and other.allows(y) { answer.allows(wrapped(x * y, @width)) }
   } by {
     prove total.allows(x *% y)
-    product_wraps(x, y, @width)
-    sum_wraps(x *% y, 0, @width)
   }
 
   answer.meet(@range_multiply(other))

@@ -198,7 +198,6 @@ pub proof fn multiply_keeps_unsigned_leading_bits(a: KnownBits, b: KnownBits, z:
   claim if least >> index == greatest >> index { z >> index == least >> index }
 
   prove least <= greatest <= all_ones(a.width)
-  prove a.unsigned_leading_bits(b) == leading_bits(a.width, u64(least), u64(greatest))
   if least >> index == greatest >> index {
     unsigned_bits_are_known(a.width, u64(least), u64(greatest), z, index)
   }

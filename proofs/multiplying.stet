@@ -74,8 +74,6 @@ proof fn unsigned_range_is_allowed(width: Width, least: u64, n: u64, greatest: u
   claim leading_bits(width, least, greatest).allows(wrapped(n, width))
 
   prove agree(n, least, low_bits(least ^ greatest)) by bits
-
-  sum_wraps(n, 0, width)
 }
 
 proof fn signed_range_adds_nothing(a: KnownBits, b: KnownBits) {
@@ -90,6 +88,8 @@ proof fn signed_range_adds_nothing(a: KnownBits, b: KnownBits) {
   products_keep_order(a.ones, a.maybe_ones, b.ones, b.ones)
   products_keep_order(a.ones, a.maybe_ones, b.maybe_ones, b.maybe_ones)
   products_keep_order(a.maybe_ones, a.maybe_ones, b.ones, b.maybe_ones)
+
+  // So the signed range has the same ends as the unsigned one.
   prove if a.product_range(b) is some((least, greatest)) {
     least == a.ones * b.ones and greatest == a.maybe_ones * b.maybe_ones
   }
@@ -269,7 +269,6 @@ proof fn negation_knows_the_most(a: KnownBits, other: KnownBits, z: u64) {
     subtract_is_precise(zero, a, z, index)
   }
 
-  allowed_fits(a.negate(), z)
   allowed_bit_by_bit(other, z)
 }
 
