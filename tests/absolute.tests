@@ -4,7 +4,6 @@ import ./model {
   Sample, bits, choices, every_value, members, random_value, shared_bits, to_signed, wrap,
 }
 
-// The ticket's cases, in order.
 expect bits("11111011").abs() == bits("00000101")
 expect bits("00000101").abs() == bits("00000101")
 expect bits("10000001").abs() == bits("01111111")
@@ -15,6 +14,7 @@ expect bits("111111??").abs() == bits("00000???")
 expect bits("1111?100").abs() == bits("0000?100")
 expect bits("???????1").abs() == bits("0??????1")
 expect bits("???????1").abs().compare(:signed_less, bits("00000000")) == :no
+expect bits("?1111111").abs() == bits("0??????1")
 expect bits("?1000000").abs() == bits("01000000")
 expect bits("?1").abs() == bits("01")
 expect bits("?".repeat(61) + "100").abs() == bits("0" + "?".repeat(60) + "100")
@@ -69,7 +69,7 @@ test "an absolute value allows the real one" (width: Width, sample: Sample) {
   expect sample.known(width).abs().allows(slow_abs(sample.integer(width), width))
 }
 
-// The ticket asks for a highest bit of zero here too, which would rule out a real result.
+// Calling its highest bit zero would rule out a real result.
 test "the most negative integer is its own absolute value" {
   width = each(1..=64)
   (zero, low_zeros) = (KnownBits.constant(width, 0), "0".repeat(width - 1))
@@ -85,3 +85,6 @@ test "an absolute value that may wrap still knows its other fixed bits" {
   expect bits("??????00").abs() == bits("??????00")
   expect bits("1?000000").abs() == bits("??000000")
 }
+
+// -128 stays 10000000, and -127 becomes 01111111.
+expect bits("1000000?").abs() == bits("????????")

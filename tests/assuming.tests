@@ -20,6 +20,15 @@ test "a comparison can teach about both operands" {
   expect a.assume(:signed_less, b, false) == (bits("0?1?"), b)
 }
 
+test "a single bit that's set is the lesser as signed, and the greater as unsigned" {
+  expect bits("?").assume(:signed_less, bits("?"), true) == (bits("1"), bits("0"))
+  expect bits("?").assume(:unsigned_less, bits("?"), true) == (bits("0"), bits("1"))
+}
+
+test "a signed comparison that only -2 and -3 fit settles both operands" {
+  expect bits("1??0").assume(:signed_at_least, bits("?1?1"), true) == (bits("1110"), bits("1101"))
+}
+
 test "ruling out one integer only settles a last unknown bit" {
   eleven = bits("1011")
   expect bits("10?1").assume(:equal, eleven, false) == (bits("1001"), eleven)

@@ -1,5 +1,9 @@
 import knownbits { KnownBits }
-import ./model { every_value, members, to_signed }
+import ./model { bits, every_value, members, to_signed }
+
+expect bits("?01?").unsigned_min() == 2 and bits("?01?").unsigned_max() == 11
+expect bits("?01?").signed_min() == -6 and bits("?01?").signed_max() == 3
+expect bits("?").signed_min() == -1 and bits("?").signed_max() == 0
 
 test "the bounds are the least and the greatest integer that's allowed" {
   width = each(1..=5)

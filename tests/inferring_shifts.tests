@@ -10,6 +10,16 @@ expect bits("???????1").infer_shift(:left, bits("????"), bits("00000000"))
 expect bits("?000????").infer_shift(:right_signed, bits("??"), bits("1110????"))
   == (bits("1000????"), bits("10"))
 
+test "each copy of the sign in a result is the value's sign, so they have to agree" {
+  expect bits("????????").infer_shift_by(:right_signed, 3, bits("?1????01")) == bits("1??01???")
+  expect bits("????????").infer_shift_by(:right_signed, 3, bits("01??????")) is none
+}
+
+test "a result can settle the amount and teach nothing about the value" {
+  expect bits("1???").infer_shift(:right_unsigned, bits("???"), bits("001?"))
+    == (bits("1???"), bits("010"))
+}
+
 test "an oversized amount fits, if the amount is wide enough to hold one" {
   (ones, zeros, any_word) = (bits("1".repeat(64)), bits("0".repeat(64)), bits("?".repeat(64)))
   expect ones.infer_shift(:left, bits("??????"), zeros) is none

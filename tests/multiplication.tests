@@ -181,6 +181,9 @@ expect gives("1" + "0".repeat(62) + "?", "1".repeat(64), "?".repeat(64))
 // (-2 or -1) times (0 or 1) can be 0 or -1.
 expect gives("1111111?", "0000000?", "????????")
 
+// (-64 to -49) times (0 or 1) shares no leading bits, but keeps the zeros in the middle.
+expect gives("1100????", "0000000?", "??00????")
+
 // Tries every pair of integers, so the operands can't have many unknown bits.
 fn check_signed_product(a: KnownBits, b: KnownBits) {
   (product, width) = (a.multiply(b), a.width)
@@ -305,6 +308,10 @@ expect gives("?" + "1".repeat(61) + "??", "1".repeat(64), "?" + "0".repeat(60) +
 // The most negative integer is its own negation.
 expect gives("?0000000", "11111111", "?0000000")
 expect gives("?", "1", "?")
+expect gives("10000000", "11111111", "10000000")
+
+// -1 squared is 1.
+expect gives("11111111", "11111111", "00000001")
 
 // The model's difference is the best answer, and doesn't come from the package.
 fn check_times_minus_one(a: KnownBits) {
