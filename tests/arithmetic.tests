@@ -1,6 +1,6 @@
 import knownbits { KnownBits, Width }
 import random
-import ./model { Sample, best_answer, bits, column_sum, every_value, random_value, wrap }
+import ./model { Sample, best_answer, bits, column_sum, every_pair, random_value, wrap }
 
 expect bits("0?00").add(bits("0011")) == bits("0?11")
 expect bits("001?").add(bits("0001")) == bits("0???")
@@ -9,20 +9,16 @@ expect bits("0000").subtract(bits("00?1")) == bits("11?1")
 
 test "sums and differences are the best possible for every narrow operand" {
   width = each(1..=4)
-  for a in every_value(width) {
-    for b in every_value(width) {
-      expect a.add(b) == best_answer(a, b, (x, y) => wrap(x + y, width))
-      expect a.subtract(b) == best_answer(a, b, (x, y) => wrap(x - y, width))
-    }
+  for (a, b) in every_pair(width) {
+    expect a.add(b) == best_answer(a, b, (x, y) => wrap(x + y, width))
+    expect a.subtract(b) == best_answer(a, b, (x, y) => wrap(x - y, width))
   }
 }
 
 test "the model of column sums agrees with brute force" {
   (width, sign) = (each(1..=3), each(1, -1))
-  for a in every_value(width) {
-    for b in every_value(width) {
-      expect column_sum(a, b, sign) == best_answer(a, b, (x, y) => wrap(x + sign * i128(y), width))
-    }
+  for (a, b) in every_pair(width) {
+    expect column_sum(a, b, sign) == best_answer(a, b, (x, y) => wrap(x + sign * i128(y), width))
   }
 }
 

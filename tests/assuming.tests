@@ -1,7 +1,7 @@
 import knownbits { Comparison, Truth }
 import random
 import ./model {
-  best_operands, bits, every_value, is_true, near, nudged, probe_operands, random_integer,
+  best_operands, bits, every_pair, is_true, near, nudged, probe_operands, random_integer,
   random_value,
 }
 
@@ -46,12 +46,9 @@ test "nothing lies beyond the ends of a word" {
 
 test "assuming a comparison gives the best answer for every narrow operand" {
   (width, comparison, outcome) = (each(1..=4), each(Comparison.all), each(true, false))
-  values = every_value(width)
-  for a in values {
-    for b in values {
-      expect a.assume(comparison, b, outcome)
-        == best_operands(a, b, (x, y) => is_true(x, comparison, y, width) == outcome)
-    }
+  for (a, b) in every_pair(width) {
+    expect a.assume(comparison, b, outcome)
+      == best_operands(a, b, (x, y) => is_true(x, comparison, y, width) == outcome)
   }
 }
 

@@ -1,5 +1,5 @@
 import knownbits { Comparison, Truth, Width }
-import ./model { Sample, bits, every_value, is_true, members }
+import ./model { Sample, bits, every_pair, is_true, members }
 
 expect bits("0???").compare(:unsigned_less, bits("1???")) == :yes
 expect bits("0???").compare(:signed_less, bits("1???")) == :no
@@ -12,19 +12,17 @@ expect bits("?").compare(:equal, bits("?")) == :unknown
 
 test "a comparison of narrow operands is unknown only if it can go either way" {
   (width, comparison) = (each(1..=3), each(Comparison.all))
-  for a in every_value(width) {
-    for b in every_value(width) {
-      outcomes = members(a).flat_map(x => members(b).map(y => is_true(x, comparison, y, width)))
-      expected: Truth = if not outcomes.has(false) {
-        :yes
-      } else if not outcomes.has(true) {
-        :no
-      } else {
-        :unknown
-      }
-
-      expect a.compare(comparison, b) == expected
+  for (a, b) in every_pair(width) {
+    outcomes = members(a).flat_map(x => members(b).map(y => is_true(x, comparison, y, width)))
+    expected: Truth = if not outcomes.has(false) {
+      :yes
+    } else if not outcomes.has(true) {
+      :no
+    } else {
+      :unknown
     }
+
+    expect a.compare(comparison, b) == expected
   }
 }
 

@@ -1,5 +1,5 @@
 import random
-import ./model { best_operand, bits, every_value, near, nudged, random_integer }
+import ./model { best_operand, bits, every_pair, near, nudged, random_integer }
 
 expect bits("1?0?").combine(bits("?10?")) == bits("110?")
 expect bits("?10?").combine(bits("1?0?")) == bits("110?")
@@ -7,9 +7,7 @@ expect bits("1???").combine(bits("0??1")) is none
 
 test "combining narrow values keeps just the integers that both allow" {
   width = each(1..=4)
-  for a in every_value(width) {
-    for b in every_value(width) { expect a.combine(b) == best_operand(a, x => b.allows(x)) }
-  }
+  for (a, b) in every_pair(width) { expect a.combine(b) == best_operand(a, x => b.allows(x)) }
 }
 
 test "combining keeps just the integers that both allow at every width" {

@@ -1,7 +1,8 @@
 import knownbits { KnownBits }
 import random
 import ./model {
-  best_operand, best_operands, bits, every_value, near, nudged, random_integer, to_signed, wrap,
+  best_operand, best_operands, bits, every_pair, every_value, near, nudged, pairs_of,
+  random_integer, to_signed, wrap,
 }
 
 expect bits("??1").infer_bit_not(bits("1??")) == bits("0?1")
@@ -21,11 +22,10 @@ fn has_best_logic(a: KnownBits, b: KnownBits, output: KnownBits) -> Bool {
 }
 
 test "working back through logic gives the best answer for every narrow operand and result" {
-  values = every_value(each(1..=3))
-  for a in values {
-    for b in values {
-      for output in values { expect has_best_logic(a, b, output) }
-    }
+  width = each(1..=3)
+  values = every_value(width)
+  for (a, b) in every_pair(width) {
+    for output in values { expect has_best_logic(a, b, output) }
   }
 }
 
@@ -53,8 +53,8 @@ fn has_best_resizes(a: KnownBits, output: KnownBits) -> Bool {
 
 test "working back through a change of width gives the best answer for every narrow value" {
   (from, to) = (each(1..=5), each(1..=5))
-  for a in every_value(from) {
-    for output in every_value(to) { expect has_best_resizes(a, output) }
+  for (a, output) in pairs_of(every_value(from), every_value(to)) {
+    expect has_best_resizes(a, output)
   }
 }
 

@@ -1,7 +1,8 @@
 import knownbits { KnownBits, Shift }
 import random
 import ./model {
-  best_operand, best_operands, bits, every_value, near, nudged, random_integer, slow_shift, wrap,
+  best_operand, best_operands, bits, every_value, near, nudged, pairs_of, random_integer,
+  slow_shift, wrap,
 }
 
 expect bits("???????1").infer_shift(:left, bits("????"), bits("00000000"))
@@ -31,12 +32,10 @@ test "an oversized amount fits, if the amount is wide enough to hold one" {
 test "working back through a shift gives the best answer for every narrow operand and result" {
   (width, amount_width, kind) = (each(1..=4), each(1..=3), each(Shift.all))
   (values, amounts) = (every_value(width), every_value(amount_width))
-  for a in values {
-    for amount in amounts {
-      for output in values {
-        expect a.infer_shift(kind, amount, output)
-          == best_operands(a, amount, (x, n) => output.allows(slow_shift(x, kind, n, width)))
-      }
+  for (a, amount) in pairs_of(values, amounts) {
+    for output in values {
+      expect a.infer_shift(kind, amount, output)
+        == best_operands(a, amount, (x, n) => output.allows(slow_shift(x, kind, n, width)))
     }
   }
 }

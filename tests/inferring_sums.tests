@@ -1,7 +1,8 @@
 import knownbits { KnownBits }
 import random
 import ./model {
-  best_operands, bits, choices, every_value, near, nudged, probe_operands, random_integer, wrap,
+  best_operands, bits, choices, every_pair, every_value, near, nudged, probe_operands,
+  random_integer, wrap,
 }
 
 expect bits("0?0?").infer_add(bits("00?1"), bits("?110")) == (bits("0101"), bits("0001"))
@@ -58,12 +59,10 @@ fn infer(a: KnownBits, b: KnownBits, sign: Int, output: KnownBits) -> (KnownBits
 test "working back through a sum gives the best answer for every narrow operand and result" {
   (width, sign) = (each(1..=4), each(1, -1))
   values = every_value(width)
-  for a in values {
-    for b in values {
-      for output in values {
-        expect infer(a, b, sign, output)
-          == best_operands(a, b, (x, y) => output.allows(wrap(x + sign * i128(y), width)))
-      }
+  for (a, b) in every_pair(width) {
+    for output in values {
+      expect infer(a, b, sign, output)
+        == best_operands(a, b, (x, y) => output.allows(wrap(x + sign * i128(y), width)))
     }
   }
 }

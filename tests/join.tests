@@ -1,14 +1,12 @@
 import knownbits { Width }
-import ./model { Sample, bits, every_value, members, shared_bits }
+import ./model { Sample, bits, every_pair, members, shared_bits }
 
 expect bits("000111???").join(bits("01?01?01?")) == bits("0???1????")
 
 test "a join has the bits that all the integers of both alternatives share" {
   width = each(1..=4)
-  for a in every_value(width) {
-    for b in every_value(width) {
-      expect a.join(b) == shared_bits(width, members(a) + members(b))
-    }
+  for (a, b) in every_pair(width) {
+    expect a.join(b) == shared_bits(width, members(a) + members(b))
   }
 }
 

@@ -1,5 +1,5 @@
 import knownbits { Width }
-import ./model { Sample, best_answer, bits, every_value, members, shared_bits, wrap }
+import ./model { Sample, best_answer, bits, every_pair, every_value, members, shared_bits, wrap }
 
 expect bits("01?").bit_not() == bits("10?")
 expect bits("000111???").bit_and(bits("01?01?01?")) == bits("00001?0??")
@@ -10,11 +10,12 @@ test "bitwise logic gives the best possible answer for every narrow operand" {
   width = each(1..=3)
   for a in every_value(width) {
     expect a.bit_not() == shared_bits(width, members(a).map(x => wrap(~x, width)))
-    for b in every_value(width) {
-      expect a.bit_and(b) == best_answer(a, b, (x, y) => x & y)
-      expect a.bit_or(b) == best_answer(a, b, (x, y) => x | y)
-      expect a.bit_xor(b) == best_answer(a, b, (x, y) => x ^ y)
-    }
+  }
+
+  for (a, b) in every_pair(width) {
+    expect a.bit_and(b) == best_answer(a, b, (x, y) => x & y)
+    expect a.bit_or(b) == best_answer(a, b, (x, y) => x | y)
+    expect a.bit_xor(b) == best_answer(a, b, (x, y) => x ^ y)
   }
 }
 

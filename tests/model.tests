@@ -43,6 +43,15 @@ pub fn every_value(width: Width) -> List<KnownBits> {
   texts.map(text => bits(text))
 }
 
+// Returns every pair of operands of this width.
+pub fn every_pair(width: Width) -> List<(KnownBits, KnownBits)> {
+  pairs_of(every_value(width), every_value(width))
+}
+
+pub fn pairs_of(lefts: [KnownBits], rights: [KnownBits]) -> List<(KnownBits, KnownBits)> {
+  lefts.flat_map(a => rights.map(b => (a, b)))
+}
+
 // Returns each integer that can be made by filling in the unknown bits.
 pub fn members(known: KnownBits) -> List<u64> {
   var integers: List<u64> = [0]

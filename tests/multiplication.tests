@@ -1,7 +1,7 @@
 import knownbits { KnownBits, Width }
 import random
 import ./model {
-  Sample, best_answer, bits, column_sum, every_value, extremes, members, modulus, near,
+  Sample, best_answer, bits, column_sum, every_pair, every_value, extremes, members, modulus, near,
   random_value, shared_leading_bits, to_signed, wrap,
 }
 
@@ -17,12 +17,10 @@ fn knows_at_least(more: KnownBits, less: KnownBits) -> Bool {
 
 test "a product of narrow operands allows every real one, and is nearly always the best possible" {
   var best_count = 0
-  for a in every_value(4) {
-    for b in every_value(4) {
-      (product, best) = (a.multiply(b), best_answer(a, b, (x, y) => wrap(x * y, 4)))
-      expect knows_at_least(best, product)
-      if product == best { best_count += 1 }
-    }
+  for (a, b) in every_pair(4) {
+    (product, best) = (a.multiply(b), best_answer(a, b, (x, y) => wrap(x * y, 4)))
+    expect knows_at_least(best, product)
+    if product == best { best_count += 1 }
   }
 
   // This is out of 6,561 pairs. If it falls, a change has lost precision.
@@ -123,10 +121,7 @@ fn long_product(a: KnownBits, b: KnownBits) -> KnownBits {
 // Runs a check on every pair of up to 4 bits, and on a sample of pairs at any greater width.
 fn for_pairs(width: Width, check: fn(KnownBits, KnownBits)) {
   if width <= 4 {
-    values = every_value(width)
-    for a in values {
-      for b in values { check(a, b) }
-    }
+    for (a, b) in every_pair(width) { check(a, b) }
   } else {
     var rng = random.new(u64(width))
     for _ in 0..200 {

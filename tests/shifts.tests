@@ -1,7 +1,7 @@
 import knownbits { KnownBits, Shift, Width }
 import random
 import ./model {
-  Sample, best_answer, bits, every_value, extremes, random_value, shared_bits, slow_shift,
+  Sample, best_answer, bits, every_value, extremes, pairs_of, random_value, shared_bits, slow_shift,
 }
 
 expect bits("00000011").shift(:left, bits("?0")) == bits("0000????")
@@ -10,11 +10,8 @@ expect bits("10000000").shift(:right_signed, bits("1?")) == bits("111?0000")
 
 test "shifts are the best possible for every narrow value and amount" {
   (width, amount_width, kind) = (each(1..=4), each(1..=3), each(Shift.all))
-  for a in every_value(width) {
-    for amount in every_value(amount_width) {
-      expect a.shift(kind, amount)
-        == best_answer(a, amount, (x, n) => slow_shift(x, kind, n, width))
-    }
+  for (a, amount) in pairs_of(every_value(width), every_value(amount_width)) {
+    expect a.shift(kind, amount) == best_answer(a, amount, (x, n) => slow_shift(x, kind, n, width))
   }
 }
 
