@@ -203,11 +203,23 @@ fn probe(known: KnownBits, can_fit: fn(KnownBits) -> Bool) -> KnownBits {
 }
 
 // Returns a value that allows x, and has at most `count` unknown bits, so that its integers can be
-// listed at any width. The highest and the lowest bit are often among them.
-pub fn near(edit rng: Rng, x: u64, width: Width, count: Int = 4) -> KnownBits {
+// listed at any width. With `favors_ends`, the highest and the lowest bit are often among them.
+pub fn near(
+  edit rng: Rng,
+  x: u64,
+  width: Width,
+  count: Int = 4,
+  favors_ends: Bool = true,
+) -> KnownBits {
   var shown = wrap(-1, width)
   for _ in 0..rng.below(count + 1) {
-    shown &= ~(u64(1) << [0, width - 1, rng.below(width), rng.below(width)][rng.below(4)])
+    index = if favors_ends {
+      [0, width - 1, rng.below(width), rng.below(width)][rng.below(4)]
+    } else {
+      rng.below(width)
+    }
+
+    shown &= ~(u64(1) << index)
   }
 
   KnownBits.from_masks(width, zeros: shown & ~x, ones: shown & x)

@@ -2,7 +2,7 @@ import knownbits { KnownBits, Width }
 import random
 import ./model {
   Sample, best_answer, bits, column_sum, every_pair, every_value, extremes, members, modulus, near,
-  random_value, shared_leading_bits, to_signed, wrap,
+  random_integer, random_value, shared_leading_bits, to_signed, wrap,
 }
 
 expect bits("0111").multiply(bits("0011")) == bits("0101")
@@ -28,11 +28,10 @@ test "a product of narrow operands allows every real one, and is nearly always t
 }
 
 // Returns a value that has up to four unknown bits, so that brute force can try all its integers.
+// The floors on precision were measured on these samples, so they have to be drawn just this way.
 fn nearly_known(edit rng: random.Rng, width: Width) -> KnownBits {
-  ones = random_value(edit rng, width).ones
-  var hidden = u64(0)
-  for _ in 0..rng.below(5) { hidden |= u64(1) << rng.below(width) }
-  KnownBits.from_masks(width, zeros: wrap(~(ones | hidden), width), ones: ones & ~hidden)
+  x = random_integer(edit rng, width)
+  near(edit rng, x, width, favors_ends: false)
 }
 
 test "a wide product of nearly known operands finds most of the bits that are fixed" {
@@ -179,28 +178,60 @@ expect gives("1111111?", "0000000?", "????????")
 // (-64 to -49) times (0 or 1) shares no leading bits, but keeps the zeros in the middle.
 expect gives("1100????", "0000000?", "??00????")
 
-// Tries every pair of integers, so the operands can't have many unknown bits.
-fn check_signed_product(a: KnownBits, b: KnownBits) {
+// How a product's operands are read, which decides its range and whether it overflows.
+type Reading = signed | unsigned
+
+fn Reading.number(self, x: u64, width: Width) -> i128 {
+  match self {
+    :signed => to_signed(x, width)
+    :unsigned => x
+  }
+}
+
+fn Reading.lowest(self, width: Width) -> i128 {
+  match self {
+    :signed => -modulus(width) / 2
+    :unsigned => 0
+  }
+}
+
+fn Reading.extend(self, a: KnownBits, width: Width) -> KnownBits {
+  match self {
+    :signed => a.sign_extend(width)
+    :unsigned => a.zero_extend(width)
+  }
+}
+
+// Checks that a product allows each real one, and knows their leading bits if none overflows. It
+// tries every pair of integers, so the operands can't have many unknown bits.
+fn check_range(a: KnownBits, b: KnownBits, reading: Reading) {
   (product, width) = (a.multiply(b), a.width)
-  reals = members(a).flat_map(x => members(b).map(y => to_signed(x, width) * to_signed(y, width)))
+  reals = members(a)
+    .flat_map(x => members(b).map(y => reading.number(x, width) * reading.number(y, width)))
   expect reals.all(real => product.allows(wrap(real, width)))
-  expect knows_at_least(product, shared_leading_bits(width, reals, lowest: -modulus(width) / 2))
+  expect knows_at_least(product, shared_leading_bits(width, reals, reading.lowest(width)))
 }
 
-test "a narrow signed product that can't overflow knows its range's leading bits" {
-  for_pairs(each(1..=4), check_signed_product)
+test "a narrow product that can't overflow knows its range's leading bits" {
+  reading = each(Reading.all)
+  for (a, b) in every_pair(each(1..=4)) { check_range(a, b, reading) }
 }
 
-test "a wide signed product that can't overflow knows its range's leading bits" {
-  width = each(5..=64)
+test "a wide product that can't overflow knows its range's leading bits" {
+  (width, reading) = (each(5..=64), each(Reading.all))
+
+  // The sizes add up to about the width, so that products fall on both sides of overflowing. Signed
+  // operands get one bit more, since their product has only one sign.
+  least_total = if reading == :signed { width } else { width - 1 }
   var rng = random.new(u64(width))
   for _ in 0..200 {
-    // The sizes add up to about the width, so that products fall on both sides of overflowing.
     size = 1 + rng.below(width)
-    other_size = (width - size + rng.below(4)).clamp(1, width)
-    a = nearly_known(edit rng, size).sign_extend(width)
-    b = nearly_known(edit rng, other_size).sign_extend(width)
-    if a.unknowns().count_ones() + b.unknowns().count_ones() <= 8 { check_signed_product(a, b) }
+    other_size = (least_total - size + rng.below(4)).clamp(1, width)
+    a = reading.extend(nearly_known(edit rng, size), width)
+    b = reading.extend(nearly_known(edit rng, other_size), width)
+
+    // Extending an unknown sign may leave too many integers to list.
+    if a.unknowns().count_ones() + b.unknowns().count_ones() <= 8 { check_range(a, b, reading) }
   }
 }
 
@@ -212,7 +243,7 @@ test "products of small signed integers find nearly all of the bits that are fix
   var found = 0, fixed = 0
   for a in lows.map(low => bits("{upper_a.repeat(60)}{low}")) {
     for b in lows.map(low => bits("{upper_b.repeat(60)}{low}")) {
-      check_signed_product(a, b)
+      check_range(a, b, :signed)
       expect a.multiply(b) == b.multiply(a)
       found += 64 - a.multiply(b).unknowns().count_ones()
       fixed += 64 - best_answer(a, b, (x, y) => x *% y).unknowns().count_ones()
@@ -246,31 +277,6 @@ expect gives("001100??", "00000101", "1111????")
 // (84 to 87) times 3 is 252 to 261, which doesn't.
 expect gives("010101??", "00000011", "????????")
 expect gives("01".repeat(31) + "??", "0".repeat(62) + "11", "?".repeat(64))
-
-// Tries every pair of integers, so the operands can't have many unknown bits.
-fn check_unsigned_product(a: KnownBits, b: KnownBits) {
-  (product, width) = (a.multiply(b), a.width)
-  reals = members(a).flat_map(x => members(b).map(y => i128(x) * i128(y)))
-  expect reals.all(real => product.allows(wrap(real, width)))
-  expect knows_at_least(product, shared_leading_bits(width, reals, lowest: 0))
-}
-
-test "a narrow unsigned product that can't overflow knows its range's leading bits" {
-  for_pairs(each(1..=4), check_unsigned_product)
-}
-
-test "a wide unsigned product that can't overflow knows its range's leading bits" {
-  width = each(5..=64)
-  var rng = random.new(u64(width))
-  for _ in 0..200 {
-    // The sizes add up to about the width, so that products fall on both sides of overflowing.
-    size = 1 + rng.below(width)
-    other_size = (width - size - 1 + rng.below(4)).clamp(1, width)
-    a = nearly_known(edit rng, size).zero_extend(width)
-    b = nearly_known(edit rng, other_size).zero_extend(width)
-    check_unsigned_product(a, b)
-  }
-}
 
 // Returns a run of integers that all have `size` digits, such as 240 to 255.
 fn random_run(edit rng: random.Rng, size: Width) -> KnownBits {
