@@ -24,10 +24,6 @@ pub fn KnownBits.abs(self) -> KnownBits {
   }
 }
 
-fn KnownBits.negate(self) -> KnownBits {
-  KnownBits { width: @width, ones: 0, maybe_ones: 0 }.subtract(self)
-}
-
 fn KnownBits.with_sign_cleared(self) -> KnownBits {
   sign = sign_bit(@width)
   KnownBits { width: @width, ones: @ones & ~sign, maybe_ones: @maybe_ones & ~sign }

@@ -42,13 +42,7 @@ pub fn KnownBits.signed_max(self) -> Int {
 }
 
 // Returns the sign bit if it's unknown, and otherwise 0.
-fn KnownBits.unknown_sign(self) -> u64 { @unknowns() & (u64(1) << (@width - 1)) }
-
-fn sign_extended(x: u64, width: Width) -> Int {
-  claim if fits(x, width) { result == signed(x, width) }
-
-  Int.wrap(x <<% (64 - width)) >> (64 - width)
-}
+fn KnownBits.unknown_sign(self) -> u64 { @unknowns() & sign_bit(@width) }
 
 // The number that `width` bits stand for in two's complement.
 pub spec fn signed(x: u64, width: Width) -> Int {

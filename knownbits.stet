@@ -8,6 +8,7 @@ pub module
 must not panic
 must terminate
 
+part words
 part notation, join, logic, arithmetic, absolute, bounds, comparisons, shifts
 part multiplication, widths
 part facts, assuming, inferring, inferring_sums, inferring_shifts
@@ -126,8 +127,6 @@ fn blurred(width: Width, value: u64, unknowns: u64) -> KnownBits {
   mask = all_ones(width)
   KnownBits { width, ones: value & ~unknowns & mask, maybe_ones: (value | unknowns) & mask }
 }
-
-fn all_ones(width: Width) -> u64 { u64.max_value() >> (64 - width) }
 
 // Whether x can be written in `width` bits.
 pub spec fn fits(x: u64, width: Width) -> Bool { x < 1 << width }

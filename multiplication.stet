@@ -192,7 +192,7 @@ fn KnownBits.product_range(self, other: KnownBits) -> (Int, Int)? {
 
 // Returns the leading bits that two words share, as does every integer between them.
 fn leading_bits(width: Width, least: u64, greatest: u64) -> KnownBits {
-  blurred(width, least, low_bits(least ^ greatest))
+  blurred(width, least, filled_down(least ^ greatest))
 }
 
 // Write x as the known ones of self plus the rest of x, and y in the same way. Then
@@ -274,11 +274,6 @@ fn KnownBits.add_product(self, factor: KnownBits, choices: u64) -> KnownBits {
   }
 
   total
-}
-
-// Returns x's highest one and every bit below it.
-fn low_bits(x: u64) -> u64 {
-  if x == 0 { 0 } else { all_ones(x.bit_width()) }
 }
 
 fn word(value: u64) -> KnownBits { KnownBits { width: 64, ones: value, maybe_ones: value } }

@@ -102,9 +102,6 @@ fn shift_word(x: u64, kind: Shift, count: u64, width: Width) -> u64 {
   }
 }
 
-// Returns the lowest bit of x that's set, in its place.
-fn lowest_one(x: u64) -> u64 { x & (0 -% x) }
-
 // What a shift makes of an integer of `width` bits.
 pub spec fn shifted(x: u64, kind: Shift, count: u64, width: Width) -> u64 {
   opaque

@@ -121,18 +121,18 @@ proof fn at_least_is_best(a: KnownBits, limit: u64) {
 proof fn at_most_keeps_bits(low: u64, high: u64, limit: u64, x: u64) {
   require between(low, x, high), low <= x <= limit
 
-  claim between(low, x, low | (high & low_bits(limit - low))) by bits
+  claim between(low, x, low | (high & filled_down(limit - low))) by bits
 }
 
 proof fn at_least_keeps_bits(low: u64, high: u64, limit: u64, x: u64) {
   require between(low, x, high), limit <= x <= high
 
-  claim between(low | (high & ~low_bits(high - limit)), x, high) by bits
+  claim between(low | (high & ~filled_down(high - limit)), x, high) by bits
 }
 
 proof fn at_most_has_example(low: u64, high: u64, limit: u64, z: u64, index: Int) {
   require low & ~high == 0, low <= limit, 0 <= index < 64
-  require between(low, z, low | (high & low_bits(limit - low)))
+  require between(low, z, low | (high & filled_down(limit - low)))
 
   spec x = low | (z & (u64(1) << index))
   claim between(low, x, high) and x <= limit and has_bit(x, index) == has_bit(z, index) by bits
@@ -140,7 +140,7 @@ proof fn at_most_has_example(low: u64, high: u64, limit: u64, z: u64, index: Int
 
 proof fn at_least_has_example(low: u64, high: u64, limit: u64, z: u64, index: Int) {
   require low & ~high == 0, limit <= high, 0 <= index < 64
-  require between(low | (high & ~low_bits(high - limit)), z, high)
+  require between(low | (high & ~filled_down(high - limit)), z, high)
 
   spec x = high & (z | ~(u64(1) << index))
   claim between(low, x, high) and x >= limit and has_bit(x, index) == has_bit(z, index) by bits

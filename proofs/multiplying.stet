@@ -56,7 +56,7 @@ proof fn signs_wrap_away(x: u64, y: u64, width: Width) {
 proof fn range_shares_leading_bits(least: Int, n: Int, greatest: Int) {
   require Int.min_value() <= least <= n <= greatest <= Int.max_value()
 
-  claim agree(u64.wrap(n), u64.wrap(least), low_bits(u64.wrap(least) ^ u64.wrap(greatest)))
+  claim agree(u64.wrap(n), u64.wrap(least), filled_down(u64.wrap(least) ^ u64.wrap(greatest)))
 }
 
 proof fn signed_range_is_allowed(width: Width, least: Int, n: Int, greatest: Int) {
@@ -73,7 +73,7 @@ proof fn unsigned_range_is_allowed(width: Width, least: u64, n: u64, greatest: u
 
   claim leading_bits(width, least, greatest).allows(wrapped(n, width))
 
-  prove agree(n, least, low_bits(least ^ greatest)) by bits
+  prove agree(n, least, filled_down(least ^ greatest)) by bits
 }
 
 proof fn signed_range_adds_nothing(a: KnownBits, b: KnownBits) {
@@ -157,10 +157,10 @@ proof fn leading_bits_are_known(width: Width, low: u64, high: u64, z: u64, index
   claim z >> index == (low & all_ones(width)) >> index
 
   prove (low ^ high) >> index == 0
-  prove low_bits(low ^ high) >> index == 0
+  prove filled_down(low ^ high) >> index == 0
 
-  blurred_agrees(width, low, low_bits(low ^ high), z)
-  high_bits_agree(z, low & all_ones(width), low_bits(low ^ high), index)
+  blurred_agrees(width, low, filled_down(low ^ high), z)
+  high_bits_agree(z, low & all_ones(width), filled_down(low ^ high), index)
 }
 
 proof fn unsigned_bits_are_known(width: Width, low: u64, high: u64, z: u64, index: Int) {
