@@ -36,9 +36,7 @@ pub fn KnownBits.subtract(self, other: KnownBits) -> KnownBits {
   blurred(@width, least, (least ^ greatest) | @unknowns() | other.unknowns())
 }
 
-fn KnownBits.negate(self) -> KnownBits {
-  KnownBits { width: @width, ones: 0, maybe_ones: 0 }.subtract(self)
-}
+fn KnownBits.negate(self) -> KnownBits { exactly(@width, 0).subtract(self) }
 
 // The integer of `width` bits that n wraps around to.
 pub spec fn wrapped(n: Int, width: Width) -> u64 { u64(n.floor_mod(1 << width)) }

@@ -31,7 +31,7 @@ fn KnownBits.apart_from(self, other: KnownBits) -> KnownBits? {
   if not @allows(excluded) { return self }
   if @unknowns() == 0 { return none }
   if @unknowns() != lowest_one(@unknowns()) { return self }
-  blurred(@width, excluded ^ @unknowns(), 0)
+  exactly(@width, excluded ^ @unknowns())
 }
 
 // Returns what's known of x and y if x + gap <= y. Each only has to get past the other's far end.

@@ -21,7 +21,7 @@ pub fn KnownBits.infer_shift(
 
     proof one_more_is_tried(found, self, kind, amount, output, count)
     if amount.allows(count) and @infer_shift_by(kind, count, output) is some(value) {
-      found = either(found, value, blurred(amount.width, count, 0))
+      found = either(found, value, exactly(amount.width, count))
     }
   }
 

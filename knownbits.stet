@@ -128,5 +128,8 @@ fn blurred(width: Width, value: u64, unknowns: u64) -> KnownBits {
   KnownBits { width, ones: value & ~unknowns & mask, maybe_ones: (value | unknowns) & mask }
 }
 
+// Returns the low `width` bits of `value`, all of them known. Unlike `constant`, it can't fail.
+fn exactly(width: Width, value: u64) -> KnownBits { blurred(width, value, 0) }
+
 // Whether x can be written in `width` bits.
 pub spec fn fits(x: u64, width: Width) -> Bool { x < 1 << width }

@@ -26,7 +26,7 @@ pub fn KnownBits.multiply(self, other: KnownBits) -> KnownBits {
     proof nothing_blurred(@width, @ones *% other.ones)
     proof known_negation_is_the_product(self, other)
     proof known_negation_is_the_product(other, self)
-    return blurred(@width, @ones *% other.ones, 0)
+    return exactly(@width, @ones *% other.ones)
   }
 
   // A product by -1 is a negation, which knows every fixed bit.
@@ -205,8 +205,8 @@ fn KnownBits.long_multiply(self, other: KnownBits) -> KnownBits {
   }
 
   // The low bits of a product don't depend on the width, so this works on whole words.
-  known_part = word(@ones *% other.ones)
-  middle = known_part.add_product(word(other.ones), @unknowns())
+  known_part = exactly(64, @ones *% other.ones)
+  middle = known_part.add_product(exactly(64, other.ones), @unknowns())
   total = middle.add_product(KnownBits { ..self, width: 64 }, other.unknowns())
   prove every x: u64, y: u64 {
     if @allows(x) and other.allows(y) { total.allows(x *% y) }
@@ -215,7 +215,7 @@ fn KnownBits.long_multiply(self, other: KnownBits) -> KnownBits {
     spec second = first +% (other.ones *% (x & ~@ones))
     parts_are_allowed(self, x)
     parts_are_allowed(other, y)
-    prove known_part.allows(first) and word(other.ones).allows(other.ones)
+    prove known_part.allows(first) and exactly(64, other.ones).allows(other.ones)
     prove middle.allows(second)
 
     // The total allows the sum of the three parts, which is the product.
@@ -275,5 +275,3 @@ fn KnownBits.add_product(self, factor: KnownBits, choices: u64) -> KnownBits {
 
   total
 }
-
-fn word(value: u64) -> KnownBits { KnownBits { width: 64, ones: value, maybe_ones: value } }

@@ -226,8 +226,8 @@ pub proof fn products_ignore_order(a: KnownBits, b: KnownBits) {
     prove if a.is_minus_one() and b.is_minus_one() { a == b }
   } else if a.unknowns() | b.unknowns() == 0 {
     prove a.ones *% b.ones == b.ones *% a.ones
-    prove a.multiply(b) == blurred(a.width, a.ones *% b.ones, 0)
-    prove b.multiply(a) == blurred(a.width, b.ones *% a.ones, 0)
+    prove a.multiply(b) == exactly(a.width, a.ones *% b.ones)
+    prove b.multiply(a) == exactly(a.width, b.ones *% a.ones)
   } else {
     general_products_ignore_order(a, b)
   }

@@ -19,7 +19,7 @@ proof fn another_has_the_bit(a: KnownBits, z: u64, index: Int) {
 proof fn just_one_other(a: KnownBits, excluded: u64, x: u64) {
   require a.allows(excluded), a.unknowns() != 0, a.unknowns() == lowest_one(a.unknowns())
 
-  claim blurred(a.width, excluded ^ a.unknowns(), 0).allows(x)
+  claim exactly(a.width, excluded ^ a.unknowns()).allows(x)
     == (a.allows(x) and x != excluded) by bits
 }
 

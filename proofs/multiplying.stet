@@ -239,12 +239,12 @@ proof fn negation_is_the_best_product(a: KnownBits, b: KnownBits) {
 proof fn known_negation_is_the_product(a: KnownBits, b: KnownBits) {
   require a.width == b.width, a.unknowns() == 0
 
-  claim if b.is_minus_one() { a.negate() == blurred(a.width, a.ones *% b.ones, 0) }
+  claim if b.is_minus_one() { a.negate() == exactly(a.width, a.ones *% b.ones) }
 
   minus_one_negates(a.ones, a.width)
   product_wraps(a.ones, b.ones, a.width)
   difference_wraps(0, a.ones, a.width)
-  prove a.negate() == blurred(a.width, 0 -% a.ones, 0)
+  prove a.negate() == exactly(a.width, 0 -% a.ones)
 }
 
 proof fn minus_one_negates(x: u64, width: Width) {
@@ -262,7 +262,7 @@ proof fn negation_knows_the_most(a: KnownBits, other: KnownBits, z: u64) {
 
   claim other.allows(z)
 
-  spec zero = KnownBits { width: a.width, ones: 0, maybe_ones: 0 }
+  spec zero = exactly(a.width, 0)
   prove every index in 0..a.width {
     any x: u64 { other.allows(x) and has_bit(x, index) == has_bit(z, index) }
   } by {

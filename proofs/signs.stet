@@ -26,7 +26,7 @@ proof fn sign_splits(a: KnownBits, x: u64) {
 proof fn negating_allows(a: KnownBits, x: u64) {
   claim if a.allows(x) { a.negate().allows(wrapped(0 - x, a.width)) }
 
-  spec zero = KnownBits { width: a.width, ones: 0, maybe_ones: 0 }
+  spec zero = exactly(a.width, 0)
   prove zero.allows(0)
 }
 
@@ -57,7 +57,7 @@ proof fn negating_is_precise(a: KnownBits, negatives: KnownBits, z: u64, index: 
     a.allows(x) and has_bit(absolute(x, a.width), index) == has_bit(z, index)
   }
 
-  spec zero = KnownBits { width: a.width, ones: 0, maybe_ones: 0 }
+  spec zero = exactly(a.width, 0)
   subtract_is_precise(zero, negatives, z, index)
   prove every x: u64, y: u64 {
     if zero.allows(x) and negatives.allows(y) { absolute(y, a.width) == wrapped(x - y, a.width) }

@@ -156,7 +156,7 @@ proof fn oversized_are_tried(a: KnownBits, kind: Shift, amount: KnownBits, outpu
 proof fn constant_allows_itself(a: KnownBits, x: u64, y: u64) {
   require a.allows(x)
 
-  claim blurred(a.width, x, 0).allows(y) == (y == x) by bits
+  claim exactly(a.width, x).allows(y) == (y == x) by bits
 }
 
 proof fn one_more_is_tried(
@@ -170,7 +170,7 @@ proof fn one_more_is_tried(
   require a.width == output.width, count < a.width, has_tried(found, a, kind, amount, output, count)
 
   spec value = a.infer_shift_by(kind, count, output)
-  spec constant = blurred(amount.width, count, 0)
+  spec constant = exactly(amount.width, count)
   claim has_tried(
     if amount.allows(count) and value is some(known) {
       either(found, known, constant)

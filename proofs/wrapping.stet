@@ -63,7 +63,7 @@ proof fn blurred_agrees(width: Width, value: u64, unknowns: u64, x: u64) {
 
 proof fn nothing_blurred(width: Width, value: u64) {
   claim every x: u64 {
-    blurred(width, value, 0).allows(x) == (x == value & all_ones(width))
+    exactly(width, value).allows(x) == (x == value & all_ones(width))
   }
 }
 
