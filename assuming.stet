@@ -47,18 +47,6 @@ fn signed_order(a: KnownBits, b: KnownBits, gap: u64) -> (KnownBits, KnownBits)?
   (lower.flip_sign(), upper.flip_sign())
 }
 
-// An unknown bit can be one only if the least integer has room for it below the limit.
-fn KnownBits.at_most(self, limit: u64) -> KnownBits? {
-  if @ones > limit { return none }
-  KnownBits { ..self, maybe_ones: @ones | (@maybe_ones & filled_down(limit - @ones)) }
-}
-
-// An unknown bit can be zero only if the greatest integer can spare it and still reach the limit.
-fn KnownBits.at_least(self, limit: u64) -> KnownBits? {
-  if @maybe_ones < limit { return none }
-  KnownBits { ..self, ones: @ones | (@maybe_ones & ~filled_down(@maybe_ones - limit)) }
-}
-
 fn KnownBits.flip_sign(self) -> KnownBits { blurred(@width, @ones ^ sign_bit(@width), @unknowns()) }
 
 fn swapped(operands: (KnownBits, KnownBits)?) -> (KnownBits, KnownBits)? {

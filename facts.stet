@@ -12,17 +12,3 @@ pub fn KnownBits.combine(self, other: KnownBits) -> KnownBits? {
 
   @with_bits(zeros: other.zeros(), ones: other.ones)
 }
-
-// Adds more known bits, or returns none if any bit would then be both zero and one.
-fn KnownBits.with_bits(self, zeros: u64, ones: u64) -> KnownBits? {
-  claim if result is some(known) { known.width == @width }
-  claim every x: u64 {
-    permits(result, x) == (@allows(x) and has_bits(x, zeros, ones))
-  }
-
-  (least, greatest) = (@ones | ones, @maybe_ones & ~zeros)
-  if least & ~greatest != 0 { return none }
-  KnownBits { width: @width, ones: least, maybe_ones: greatest }
-}
-
-spec fn has_bits(x: u64, zeros: u64, ones: u64) -> Bool { x & zeros == 0 and ones & ~x == 0 }

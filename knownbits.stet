@@ -8,7 +8,7 @@ pub module
 must not panic
 must terminate
 
-part words
+part words, narrowing
 part notation, join, logic, arithmetic, absolute, bounds, comparisons, shifts
 part multiplication, widths
 part facts, assuming, inferring, inferring_sums, inferring_shifts

@@ -73,17 +73,6 @@ fn KnownBits.general_multiply(self, other: KnownBits) -> KnownBits {
   answer.meet(@range_multiply(other))
 }
 
-// Returns all that either value knows, given that both describe the same integer.
-fn KnownBits.meet(self, other: KnownBits) -> KnownBits {
-  proved require @width == other.width
-  proved require any x: u64 { @allows(x) and other.allows(x) }
-
-  claim result.width == @width
-  claim every x: u64 { result.allows(x) == (@allows(x) and other.allows(x)) }
-
-  KnownBits { width: @width, ones: @ones | other.ones, maybe_ones: @maybe_ones & other.maybe_ones }
-}
-
 // Returns the leading bits that the range of the products fixes. A product may fit the width as
 // unsigned and overflow as signed, or the other way around, so this reads the operands both ways.
 fn KnownBits.range_multiply(self, other: KnownBits) -> KnownBits {
