@@ -15,13 +15,13 @@ pub fn KnownBits.multiply(self, other: KnownBits) -> KnownBits {
   claim if other.is_minus_one() { result == @negate() }
   claim if @is_minus_one() { result == other.negate() }
   claim every z: u64 {
-    if result.allows(z) { @range_multiply(other).allows(z) }
+    if result.allows(z) { product_by_ranges(self, other).allows(z) }
   }
 
   // Constants need only one multiplication, and would otherwise take several times as long.
   if @unknowns() | other.unknowns() == 0 {
     prove @value() == @ones and other.value() == other.ones
-    prove @range_multiply(other).allows(wrapped(@ones * other.ones, @width))
+    prove product_by_ranges(self, other).allows(wrapped(@ones * other.ones, @width))
     proof product_wraps(@ones, other.ones, @width)
     proof nothing_blurred(@width, @ones *% other.ones)
     proof known_negation_is_the_product(self, other)
@@ -40,110 +40,110 @@ pub fn KnownBits.multiply(self, other: KnownBits) -> KnownBits {
     return other.negate()
   }
 
-  @general_multiply(other)
+  general_product(self, other)
 }
 
 fn KnownBits.is_minus_one(self) -> Bool { @ones == all_ones(@width) }
 
 // Long multiplication loses different bits in each order, and often loses the leading bits, which
 // the range of the products keeps. So this puts together what all three know.
-fn KnownBits.general_multiply(self, other: KnownBits) -> KnownBits {
-  require @width == other.width
+fn general_product(a: KnownBits, b: KnownBits) -> KnownBits {
+  require a.width == b.width
 
-  claim result.width == @width
+  claim result.width == a.width
   claim every x: u64, y: u64 {
-    if @allows(x) and other.allows(y) { result.allows(wrapped(x * y, @width)) }
+    if a.allows(x) and b.allows(y) { result.allows(wrapped(x * y, a.width)) }
   }
 
   claim every z: u64 {
-    if result.allows(z) { @range_multiply(other).allows(z) }
+    if result.allows(z) { product_by_ranges(a, b).allows(z) }
   }
 
   // The operands' known ones give one real product, so the three parts never contradict each other.
-  prove @allows(@ones) and other.allows(other.ones)
+  prove a.allows(a.ones) and b.allows(b.ones)
 
-  total = @long_multiply(other).meet(other.long_multiply(self))
-  answer = total.truncate(@width)
+  total = product_by_rows(a, b).meet(product_by_rows(b, a))
+  answer = total.truncate(a.width)
   prove every x: u64, y: u64 {
-    if @allows(x) and other.allows(y) { answer.allows(wrapped(x * y, @width)) }
+    if a.allows(x) and b.allows(y) { answer.allows(wrapped(x * y, a.width)) }
   } by {
     prove total.allows(x *% y)
   }
 
-  answer.meet(@range_multiply(other))
+  answer.meet(product_by_ranges(a, b))
 }
 
 // Returns the leading bits that the range of the products fixes. A product may fit the width as
 // unsigned and overflow as signed, or the other way around, so this reads the operands both ways.
-fn KnownBits.range_multiply(self, other: KnownBits) -> KnownBits {
-  require @width == other.width
+fn product_by_ranges(a: KnownBits, b: KnownBits) -> KnownBits {
+  require a.width == b.width
 
-  claim result.width == @width
+  claim result.width == a.width
   claim every x: u64, y: u64 {
-    if @allows(x) and other.allows(y) { result.allows(wrapped(x * y, @width)) }
+    if a.allows(x) and b.allows(y) { result.allows(wrapped(x * y, a.width)) }
   }
 
   claim every z: u64 {
     if result.allows(z) {
-      @signed_leading_bits(other).allows(z) and @unsigned_leading_bits(other).allows(z)
+      product_by_signed_range(a, b).allows(z) and product_by_unsigned_range(a, b).allows(z)
     }
   }
 
   // If neither operand can be negative, the signed range is the same one, and would only take time.
-  if (@maybe_ones | other.maybe_ones) < sign_bit(@width) {
-    proof signed_range_adds_nothing(self, other)
-    return @unsigned_leading_bits(other)
+  if (a.maybe_ones | b.maybe_ones) < sign_bit(a.width) {
+    proof signed_range_adds_nothing(a, b)
+    return product_by_unsigned_range(a, b)
   }
 
-  prove @allows(@ones) and other.allows(other.ones)
-  @signed_leading_bits(other).meet(@unsigned_leading_bits(other))
+  prove a.allows(a.ones) and b.allows(b.ones)
+  product_by_signed_range(a, b).meet(product_by_unsigned_range(a, b))
 }
 
 // Returns the leading bits that the least and the greatest unsigned product share, or no bits if a
 // product can overflow.
-fn KnownBits.unsigned_leading_bits(self, other: KnownBits) -> KnownBits {
-  claim result.width == @width
+fn product_by_unsigned_range(a: KnownBits, b: KnownBits) -> KnownBits {
+  claim result.width == a.width
   claim every x: u64, y: u64 {
-    if @allows(x) and other.allows(y) { result.allows(wrapped(x * y, @width)) }
+    if a.allows(x) and b.allows(y) { result.allows(wrapped(x * y, a.width)) }
   }
 
-  greatest = @maybe_ones.checked_mul(other.maybe_ones) else return KnownBits.unknown(@width)
-  if greatest > all_ones(@width) { return KnownBits.unknown(@width) }
-  proof products_keep_order(@ones, @maybe_ones, other.ones, other.maybe_ones)
-  least = @ones * other.ones
-  answer = leading_bits(@width, least, greatest)
+  greatest = a.maybe_ones.checked_mul(b.maybe_ones) else return KnownBits.unknown(a.width)
+  if greatest > all_ones(a.width) { return KnownBits.unknown(a.width) }
+  proof products_keep_order(a.ones, a.maybe_ones, b.ones, b.maybe_ones)
+  least = a.ones * b.ones
+  answer = leading_bits(a.width, least, greatest)
   prove every x: u64, y: u64 {
-    if @allows(x) and other.allows(y) { answer.allows(wrapped(x * y, @width)) }
+    if a.allows(x) and b.allows(y) { answer.allows(wrapped(x * y, a.width)) }
   } by {
-    parts_are_allowed(self, x)
-    parts_are_allowed(other, y)
-    products_keep_order(@ones, x, other.ones, y)
-    products_keep_order(x, @maybe_ones, y, other.maybe_ones)
-    unsigned_range_is_allowed(@width, least, x * y, greatest)
+    parts_are_allowed(a, x)
+    parts_are_allowed(b, y)
+    products_keep_order(a.ones, x, b.ones, y)
+    products_keep_order(x, a.maybe_ones, y, b.maybe_ones)
+    unsigned_range_is_allowed(a.width, least, x * y, greatest)
   }
 
   answer
 }
 
 // Does the same for the signed products.
-fn KnownBits.signed_leading_bits(self, other: KnownBits) -> KnownBits {
-  require @width == other.width
+fn product_by_signed_range(a: KnownBits, b: KnownBits) -> KnownBits {
+  require a.width == b.width
 
-  claim result.width == @width
+  claim result.width == a.width
   claim every x: u64, y: u64 {
-    if @allows(x) and other.allows(y) { result.allows(wrapped(x * y, @width)) }
+    if a.allows(x) and b.allows(y) { result.allows(wrapped(x * y, a.width)) }
   }
 
-  (least, greatest) = @product_range(other) else return KnownBits.unknown(@width)
-  highest = Int(all_ones(@width) >> 1)
-  if least < -highest - 1 or greatest > highest { return KnownBits.unknown(@width) }
-  answer = leading_bits(@width, u64.wrap(least), u64.wrap(greatest))
+  (least, greatest) = signed_product_range(a, b) else return KnownBits.unknown(a.width)
+  highest = Int(all_ones(a.width) >> 1)
+  if least < -highest - 1 or greatest > highest { return KnownBits.unknown(a.width) }
+  answer = leading_bits(a.width, u64.wrap(least), u64.wrap(greatest))
   prove every x: u64, y: u64 {
-    if @allows(x) and other.allows(y) { answer.allows(wrapped(x * y, @width)) }
+    if a.allows(x) and b.allows(y) { answer.allows(wrapped(x * y, a.width)) }
   } by {
     // The answer allows the signed product, which wraps to the same bits as the unsigned one.
-    signed_range_is_allowed(@width, least, signed(x, @width) * signed(y, @width), greatest)
-    signs_wrap_away(x, y, @width)
+    signed_range_is_allowed(a.width, least, signed(x, a.width) * signed(y, a.width), greatest)
+    signs_wrap_away(x, y, a.width)
   }
 
   answer
@@ -151,29 +151,27 @@ fn KnownBits.signed_leading_bits(self, other: KnownBits) -> KnownBits {
 
 // Returns the least and the greatest signed product, or none if one doesn't fit an Int. Each comes
 // from an end of both operands' ranges.
-fn KnownBits.product_range(self, other: KnownBits) -> (Int, Int)? {
+fn signed_product_range(a: KnownBits, b: KnownBits) -> (Int, Int)? {
   claim if result is some((least, greatest)) {
     every x: u64, y: u64 {
-      if @allows(x) and other.allows(y) {
-        least <= signed(x, @width) * signed(y, other.width) <= greatest
+      if a.allows(x) and b.allows(y) {
+        least <= signed(x, a.width) * signed(y, b.width) <= greatest
       }
     }
   }
 
-  a = try @signed_min().checked_mul(other.signed_min())
-  b = try @signed_min().checked_mul(other.signed_max())
-  c = try @signed_max().checked_mul(other.signed_min())
-  d = try @signed_max().checked_mul(other.signed_max())
-  (least, greatest) = (min(min(a, b), min(c, d)), max(max(a, b), max(c, d)))
+  p = try a.signed_min().checked_mul(b.signed_min())
+  q = try a.signed_min().checked_mul(b.signed_max())
+  r = try a.signed_max().checked_mul(b.signed_min())
+  s = try a.signed_max().checked_mul(b.signed_max())
+  (least, greatest) = (min(min(p, q), min(r, s)), max(max(p, q), max(r, s)))
   prove every x: u64, y: u64 {
-    if @allows(x) and other.allows(y) {
-      least <= signed(x, @width) * signed(y, other.width) <= greatest
-    }
+    if a.allows(x) and b.allows(y) { least <= signed(x, a.width) * signed(y, b.width) <= greatest }
   } by {
-    spec (m, n) = (signed(x, @width), signed(y, other.width))
-    product_is_between(other.signed_min(), n, other.signed_max(), @signed_min())
-    product_is_between(other.signed_min(), n, other.signed_max(), @signed_max())
-    product_is_between(@signed_min(), m, @signed_max(), n)
+    spec (m, n) = (signed(x, a.width), signed(y, b.width))
+    product_is_between(b.signed_min(), n, b.signed_max(), a.signed_min())
+    product_is_between(b.signed_min(), n, b.signed_max(), a.signed_max())
+    product_is_between(a.signed_min(), m, a.signed_max(), n)
   }
 
   (least, greatest)
@@ -184,32 +182,33 @@ fn leading_bits(width: Width, least: u64, greatest: u64) -> KnownBits {
   blurred(width, least, filled_down(least ^ greatest))
 }
 
-// Write x as the known ones of self plus the rest of x, and y in the same way. Then
+// Returns what long multiplication knows of the 64-bit product. Write x as a's known ones plus the
+// rest of x, and y in the same way. Then
 //     x * y = (ones of x) * (ones of y) + (ones of y) * (rest of x) + x * (rest of y)
 // The first part is exact, and the others take one step for each unknown bit.
-fn KnownBits.long_multiply(self, other: KnownBits) -> KnownBits {
+fn product_by_rows(a: KnownBits, b: KnownBits) -> KnownBits {
   claim result.width == 64
   claim every x: u64, y: u64 {
-    if @allows(x) and other.allows(y) { result.allows(x *% y) }
+    if a.allows(x) and b.allows(y) { result.allows(x *% y) }
   }
 
   // The low bits of a product don't depend on the width, so this works on whole words.
-  known_part = exactly(64, @ones *% other.ones)
-  middle = known_part.add_product(exactly(64, other.ones), @unknowns())
-  total = middle.add_product(KnownBits { ..self, width: 64 }, other.unknowns())
+  known_part = exactly(64, a.ones *% b.ones)
+  middle = known_part.add_product(exactly(64, b.ones), a.unknowns())
+  total = middle.add_product(KnownBits { ..a, width: 64 }, b.unknowns())
   prove every x: u64, y: u64 {
-    if @allows(x) and other.allows(y) { total.allows(x *% y) }
+    if a.allows(x) and b.allows(y) { total.allows(x *% y) }
   } by {
-    spec first = @ones *% other.ones
-    spec second = first +% (other.ones *% (x & ~@ones))
-    parts_are_allowed(self, x)
-    parts_are_allowed(other, y)
-    prove known_part.allows(first) and exactly(64, other.ones).allows(other.ones)
+    spec first = a.ones *% b.ones
+    spec second = first +% (b.ones *% (x & ~a.ones))
+    parts_are_allowed(a, x)
+    parts_are_allowed(b, y)
+    prove known_part.allows(first) and exactly(64, b.ones).allows(b.ones)
     prove middle.allows(second)
 
     // The total allows the sum of the three parts, which is the product.
-    prove total.allows(second +% (x *% (y & ~other.ones)))
-    product_splits(@ones, x, other.ones, y)
+    prove total.allows(second +% (x *% (y & ~b.ones)))
+    product_splits(a.ones, x, b.ones, y)
   }
 
   total

@@ -179,8 +179,8 @@ pub proof fn multiply_keeps_leading_bits(
   }
 
   product_range_is_tight(a, b, least, greatest)
-  if a.product_range(b) is some((low, high)) {
-    prove a.signed_leading_bits(b) == leading_bits(width, u64.wrap(low), u64.wrap(high))
+  if signed_product_range(a, b) is some((low, high)) {
+    prove product_by_signed_range(a, b) == leading_bits(width, u64.wrap(low), u64.wrap(high))
     if wrapped(least, width) >> index == wrapped(greatest, width) >> index {
       inner_range_shares_more(width, least, low, high, greatest, z, index)
     }

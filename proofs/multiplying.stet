@@ -79,8 +79,8 @@ proof fn unsigned_range_is_allowed(width: Width, least: u64, n: u64, greatest: u
 proof fn signed_range_adds_nothing(a: KnownBits, b: KnownBits) {
   require a.width == b.width, (a.maybe_ones | b.maybe_ones) < sign_bit(a.width)
 
-  claim a.signed_leading_bits(b) == a.unsigned_leading_bits(b)
-    or a.signed_leading_bits(b) == KnownBits.unknown(a.width)
+  claim product_by_signed_range(a, b) == product_by_unsigned_range(a, b)
+    or product_by_signed_range(a, b) == KnownBits.unknown(a.width)
 
   bounds_are_unsigned(a)
   bounds_are_unsigned(b)
@@ -90,7 +90,7 @@ proof fn signed_range_adds_nothing(a: KnownBits, b: KnownBits) {
   products_keep_order(a.maybe_ones, a.maybe_ones, b.ones, b.maybe_ones)
 
   // So the signed range has the same ends as the unsigned one.
-  prove if a.product_range(b) is some((least, greatest)) {
+  prove if signed_product_range(a, b) is some((least, greatest)) {
     least == a.ones * b.ones and greatest == a.maybe_ones * b.maybe_ones
   }
 }
@@ -101,14 +101,14 @@ proof fn bounds_are_unsigned(a: KnownBits) {
   claim a.signed_min() == a.ones and a.signed_max() == a.maybe_ones and a.ones <= a.maybe_ones
 }
 
-// Bounds on every signed product are also bounds on the four that product_range works out.
+// Bounds on every signed product are also bounds on the four that signed_product_range works out.
 proof fn product_range_is_tight(a: KnownBits, b: KnownBits, least: Int, greatest: Int) {
   require Int.min_value() <= least, greatest <= Int.max_value()
   require every x: u64, y: u64 {
     if a.allows(x) and b.allows(y) { least <= signed(x, a.width) * signed(y, b.width) <= greatest }
   }
 
-  claim a.product_range(b) is some((low, high)) and least <= low <= high <= greatest
+  claim signed_product_range(a, b) is some((low, high)) and least <= low <= high <= greatest
 
   // The signed bounds are allowed integers, so each of the four is a real product.
   prove least <= a.signed_min() * b.signed_min() <= greatest
@@ -184,20 +184,20 @@ proof fn high_bits_agree(x: u64, y: u64, unknowns: u64, index: Int) {
 proof fn ranges_ignore_order(a: KnownBits, b: KnownBits) {
   require a.width == b.width
 
-  claim a.range_multiply(b) == b.range_multiply(a)
+  claim product_by_ranges(a, b) == product_by_ranges(b, a)
 
-  prove a.product_range(b) == b.product_range(a)
-  prove a.signed_leading_bits(b) == b.signed_leading_bits(a)
-  prove a.unsigned_leading_bits(b) == b.unsigned_leading_bits(a)
+  prove signed_product_range(a, b) == signed_product_range(b, a)
+  prove product_by_signed_range(a, b) == product_by_signed_range(b, a)
+  prove product_by_unsigned_range(a, b) == product_by_unsigned_range(b, a)
 }
 
 proof fn general_products_ignore_order(a: KnownBits, b: KnownBits) {
   require a.width == b.width
 
-  claim a.general_multiply(b) == b.general_multiply(a)
+  claim general_product(a, b) == general_product(b, a)
 
   // Both orders put together the same three parts.
-  spec (first, second) = (a.long_multiply(b), b.long_multiply(a))
+  spec (first, second) = (product_by_rows(a, b), product_by_rows(b, a))
   prove a.allows(a.ones) and b.allows(b.ones)
   prove first.allows(a.ones *% b.ones) and second.allows(b.ones *% a.ones)
   prove first.meet(second) == second.meet(first)
@@ -218,18 +218,18 @@ proof fn negation_is_the_best_product(a: KnownBits, b: KnownBits) {
 
   claim every z: u64 {
     if a.negate().allows(z) {
-      a.range_multiply(b).allows(z) and b.range_multiply(a).allows(z)
+      product_by_ranges(a, b).allows(z) and product_by_ranges(b, a).allows(z)
     }
   } by {
-    negation_knows_the_most(a, a.range_multiply(b), z)
-    negation_knows_the_most(a, b.range_multiply(a), z)
+    negation_knows_the_most(a, product_by_ranges(a, b), z)
+    negation_knows_the_most(a, product_by_ranges(b, a), z)
   }
 
   prove b.allows(all_ones(a.width))
   prove every x: u64 {
     if a.allows(x) {
-      a.range_multiply(b).allows(wrapped(0 - x, a.width))
-        and b.range_multiply(a).allows(wrapped(0 - x, a.width))
+      product_by_ranges(a, b).allows(wrapped(0 - x, a.width))
+        and product_by_ranges(b, a).allows(wrapped(0 - x, a.width))
     }
   } by {
     minus_one_negates(x, a.width)
