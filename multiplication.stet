@@ -1,4 +1,15 @@
 // Wrapping multiplication. It may leave a bit unknown that's the same in every product.
+//
+// `multiply` takes the first of three cases that applies:
+// 1. Known operands need just one machine multiplication, which is only for speed.
+// 2. A product by -1 is a negation, which knows every fixed bit.
+// 3. `general_product` puts together two estimates, each of which allows every real product.
+//    - `product_by_rows` is long multiplication, which does best on the low bits. It loses
+//      different bits in each order, so it's run both ways, and then order doesn't matter.
+//    - `product_by_ranges` keeps the leading bits of a product that can't overflow, as signed or as
+//      unsigned. Long multiplication often loses those.
+//
+// The first two cases know every fixed bit, so they keep the rules of the third as well.
 part of knownbits
 
 pub fn KnownBits.multiply(self, other: KnownBits) -> KnownBits {
@@ -18,35 +29,23 @@ pub fn KnownBits.multiply(self, other: KnownBits) -> KnownBits {
     if result.allows(z) { product_by_ranges(self, other).allows(z) }
   }
 
-  // Constants need only one multiplication, and would otherwise take several times as long.
   if @unknowns() | other.unknowns() == 0 {
-    prove @value() == @ones and other.value() == other.ones
-    prove product_by_ranges(self, other).allows(wrapped(@ones * other.ones, @width))
-    proof product_wraps(@ones, other.ones, @width)
-    proof nothing_blurred(@width, @ones *% other.ones)
-    proof known_negation_is_the_product(self, other)
-    proof known_negation_is_the_product(other, self)
-    return exactly(@width, @ones *% other.ones)
-  }
-
-  // A product by -1 is a negation, which knows every fixed bit.
-  if other.is_minus_one() {
+    proof one_multiplication_is_the_best_product(self, other)
+    exactly(@width, @ones *% other.ones)
+  } else if other.is_minus_one() {
     proof negation_is_the_best_product(self, other)
-    return @negate()
-  }
-
-  if @is_minus_one() {
+    @negate()
+  } else if @is_minus_one() {
     proof negation_is_the_best_product(other, self)
-    return other.negate()
+    other.negate()
+  } else {
+    general_product(self, other)
   }
-
-  general_product(self, other)
 }
 
 fn KnownBits.is_minus_one(self) -> Bool { @ones == all_ones(@width) }
 
-// Long multiplication loses different bits in each order, and often loses the leading bits, which
-// the range of the products keeps. So this puts together what all three know.
+// Returns all that's known from long multiplication in both orders, and from the ranges.
 fn general_product(a: KnownBits, b: KnownBits) -> KnownBits {
   require a.width == b.width
 
@@ -71,6 +70,88 @@ fn general_product(a: KnownBits, b: KnownBits) -> KnownBits {
   }
 
   answer.meet(product_by_ranges(a, b))
+}
+
+// Returns what long multiplication knows of the 64-bit product. Write x as a's known ones plus the
+// rest of x, and y in the same way. Then
+//     x * y = (ones of x) * (ones of y) + (ones of y) * (rest of x) + x * (rest of y)
+// The first part is exact, and the others take one step for each unknown bit.
+fn product_by_rows(a: KnownBits, b: KnownBits) -> KnownBits {
+  claim result.width == 64
+  claim every x: u64, y: u64 {
+    if a.allows(x) and b.allows(y) { result.allows(x *% y) }
+  }
+
+  // The low bits of a product don't depend on the width, so this works on whole words.
+  known_part = exactly(64, a.ones *% b.ones)
+  middle = known_part.add_product(exactly(64, b.ones), a.unknowns())
+  total = middle.add_product(KnownBits { ..a, width: 64 }, b.unknowns())
+  prove every x: u64, y: u64 {
+    if a.allows(x) and b.allows(y) { total.allows(x *% y) }
+  } by {
+    spec first = a.ones *% b.ones
+    spec second = first +% (b.ones *% (x & ~a.ones))
+    parts_are_allowed(a, x)
+    parts_are_allowed(b, y)
+    prove known_part.allows(first) and exactly(64, b.ones).allows(b.ones)
+    prove middle.allows(second)
+
+    // The total allows the sum of the three parts, which is the product.
+    prove total.allows(second +% (x *% (y & ~b.ones)))
+    product_splits(a.ones, x, b.ones, y)
+  }
+
+  total
+}
+
+// Adds `factor` times a number that may have any of the bits in `choices`, by long multiplication.
+// Joining at each step, and not adding "the row or zero", keeps track of a row's bits arriving
+// together.
+fn KnownBits.add_product(self, factor: KnownBits, choices: u64) -> KnownBits {
+  require @width == 64
+
+  claim result.width == 64
+  claim every start: u64, x: u64, y: u64 {
+    if @allows(start) and factor.allows(x) and y & ~choices == 0 {
+      result.allows(start +% (x *% y))
+    }
+  }
+
+  claim if choices == 0 { result == self }
+
+  var total = self, rest = choices
+  while rest != 0 {
+    decreases rest
+    invariant every start: u64, x: u64, y: u64 {
+      if @allows(start) and factor.allows(x) and y & ~choices == 0 {
+        total.allows(start +% (x *% (y & ~rest)))
+      }
+    }
+
+    place = rest.trailing_zeros()
+    row = KnownBits {
+      width: 64,
+      ones: factor.ones <<% place,
+      maybe_ones: factor.maybe_ones <<% place,
+    }
+
+    sum = total.add(row)
+    next = total.join(sum)
+    next_rest = rest & (rest - 1)
+    prove every start: u64, x: u64, y: u64 {
+      if @allows(start) and factor.allows(x) and y & ~choices == 0 {
+        next.allows(start +% (x *% (y & ~next_rest)))
+      }
+    } by {
+      prove row.allows(x <<% place)
+      one_row(start, x, y, rest)
+    }
+
+    total = next
+    rest = next_rest
+  }
+
+  total
 }
 
 // Returns the leading bits that the range of the products fixes. A product may fit the width as
@@ -180,86 +261,4 @@ fn signed_product_range(a: KnownBits, b: KnownBits) -> (Int, Int)? {
 // Returns the leading bits that two words share, as does every integer between them.
 fn leading_bits(width: Width, least: u64, greatest: u64) -> KnownBits {
   blurred(width, least, filled_down(least ^ greatest))
-}
-
-// Returns what long multiplication knows of the 64-bit product. Write x as a's known ones plus the
-// rest of x, and y in the same way. Then
-//     x * y = (ones of x) * (ones of y) + (ones of y) * (rest of x) + x * (rest of y)
-// The first part is exact, and the others take one step for each unknown bit.
-fn product_by_rows(a: KnownBits, b: KnownBits) -> KnownBits {
-  claim result.width == 64
-  claim every x: u64, y: u64 {
-    if a.allows(x) and b.allows(y) { result.allows(x *% y) }
-  }
-
-  // The low bits of a product don't depend on the width, so this works on whole words.
-  known_part = exactly(64, a.ones *% b.ones)
-  middle = known_part.add_product(exactly(64, b.ones), a.unknowns())
-  total = middle.add_product(KnownBits { ..a, width: 64 }, b.unknowns())
-  prove every x: u64, y: u64 {
-    if a.allows(x) and b.allows(y) { total.allows(x *% y) }
-  } by {
-    spec first = a.ones *% b.ones
-    spec second = first +% (b.ones *% (x & ~a.ones))
-    parts_are_allowed(a, x)
-    parts_are_allowed(b, y)
-    prove known_part.allows(first) and exactly(64, b.ones).allows(b.ones)
-    prove middle.allows(second)
-
-    // The total allows the sum of the three parts, which is the product.
-    prove total.allows(second +% (x *% (y & ~b.ones)))
-    product_splits(a.ones, x, b.ones, y)
-  }
-
-  total
-}
-
-// Adds `factor` times a number that may have any of the bits in `choices`, by long multiplication.
-// Joining at each step, and not adding "the row or zero", keeps track of a row's bits arriving
-// together.
-fn KnownBits.add_product(self, factor: KnownBits, choices: u64) -> KnownBits {
-  require @width == 64
-
-  claim result.width == 64
-  claim every start: u64, x: u64, y: u64 {
-    if @allows(start) and factor.allows(x) and y & ~choices == 0 {
-      result.allows(start +% (x *% y))
-    }
-  }
-
-  claim if choices == 0 { result == self }
-
-  var total = self, rest = choices
-  while rest != 0 {
-    decreases rest
-    invariant every start: u64, x: u64, y: u64 {
-      if @allows(start) and factor.allows(x) and y & ~choices == 0 {
-        total.allows(start +% (x *% (y & ~rest)))
-      }
-    }
-
-    place = rest.trailing_zeros()
-    row = KnownBits {
-      width: 64,
-      ones: factor.ones <<% place,
-      maybe_ones: factor.maybe_ones <<% place,
-    }
-
-    sum = total.add(row)
-    next = total.join(sum)
-    next_rest = rest & (rest - 1)
-    prove every start: u64, x: u64, y: u64 {
-      if @allows(start) and factor.allows(x) and y & ~choices == 0 {
-        next.allows(start +% (x *% (y & ~next_rest)))
-      }
-    } by {
-      prove row.allows(x <<% place)
-      one_row(start, x, y, rest)
-    }
-
-    total = next
-    rest = next_rest
-  }
-
-  total
 }

@@ -204,6 +204,31 @@ proof fn general_products_ignore_order(a: KnownBits, b: KnownBits) {
   ranges_ignore_order(a, b)
 }
 
+// The product of known operands is the only real one, so the ranges allow it, and it agrees with a
+// negation if either is -1.
+proof fn one_multiplication_is_the_best_product(a: KnownBits, b: KnownBits) {
+  require a.width == b.width, a.unknowns() | b.unknowns() == 0
+
+  spec product = exactly(a.width, a.ones *% b.ones)
+  claim every x: u64, y: u64 {
+    if a.allows(x) and b.allows(y) { product.allows(wrapped(x * y, a.width)) }
+  }
+
+  claim every z: u64 {
+    if product.allows(z) { product_by_ranges(a, b).allows(z) }
+  }
+
+  claim if b.is_minus_one() { product == a.negate() }
+  claim if a.is_minus_one() { product == b.negate() }
+
+  prove a.value() == a.ones and b.value() == b.ones
+  prove product_by_ranges(a, b).allows(wrapped(a.ones * b.ones, a.width))
+  product_wraps(a.ones, b.ones, a.width)
+  nothing_blurred(a.width, a.ones *% b.ones)
+  known_negation_is_the_product(a, b)
+  known_negation_is_the_product(b, a)
+}
+
 // Negating allows each product by -1, and knows all that their range does.
 proof fn negation_is_the_best_product(a: KnownBits, b: KnownBits) {
   require a.width == b.width, b.is_minus_one()
