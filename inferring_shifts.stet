@@ -33,7 +33,7 @@ pub fn KnownBits.infer_shift(
 pub fn KnownBits.infer_shift_by(self, kind: Shift, count: u64, output: KnownBits) -> KnownBits? {
   require @width == output.width
 
-  proof ones_fit(output)
+  proof allowed_is_bounded(output, output.ones)
 
   // A bit that's shifted in as zero can't be one.
   if output.ones & ~shift_word(all_ones(@width), kind, count, @width) != 0 { return none }

@@ -91,8 +91,8 @@ fn product_by_rows(a: KnownBits, b: KnownBits) -> KnownBits {
   } by {
     spec first = a.ones *% b.ones
     spec second = first +% (b.ones *% (x & ~a.ones))
-    parts_are_allowed(a, x)
-    parts_are_allowed(b, y)
+    allowed_is_bounded(a, x)
+    allowed_is_bounded(b, y)
     prove known_part.allows(first) and exactly(64, b.ones).allows(b.ones)
     prove middle.allows(second)
 
@@ -196,8 +196,8 @@ fn product_by_unsigned_range(a: KnownBits, b: KnownBits) -> KnownBits {
   prove every x: u64, y: u64 {
     if a.allows(x) and b.allows(y) { answer.allows(wrapped(x * y, a.width)) }
   } by {
-    parts_are_allowed(a, x)
-    parts_are_allowed(b, y)
+    allowed_is_bounded(a, x)
+    allowed_is_bounded(b, y)
     products_keep_order(a.ones, x, b.ones, y)
     products_keep_order(x, a.maybe_ones, y, b.maybe_ones)
     unsigned_range_is_allowed(a.width, least, x * y, greatest)

@@ -112,7 +112,7 @@ pub proof fn abs_knows_its_sign(a: KnownBits) {
       has_bit(absolute(x, a.width), a.width - 1) == (x == most_negative)
     }
   } by {
-    allowed_fits(a, x)
+    allowed_is_bounded(a, x)
     only_the_least_stays_negative(x, a.width)
   }
 
@@ -129,7 +129,7 @@ pub proof fn sign_extend_is_precise(a: KnownBits, width: Width, z: u64, index: I
 
   // A one comes from the greatest integer, and a zero from the least.
   spec x = if has_bit(z, index) { a.maybe_ones } else { a.ones }
-  allowed_fits(a, x)
+  allowed_is_bounded(a, x)
   spec low = u64.wrap(sign_extended(a.ones, a.width))
   spec high = u64.wrap(sign_extended(a.maybe_ones, a.width))
   blurred_bit(width, low, low ^ high, z, index)

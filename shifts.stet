@@ -53,7 +53,7 @@ pub fn KnownBits.shift(self, kind: Shift, amount: KnownBits) -> KnownBits {
         next.allows(shifted(x, kind, count & ~next_rest, @width))
       }
     } by {
-      allowed_fits(self, x)
+      allowed_is_bounded(self, x)
       one_stage(x, kind, count, rest, next_rest, @width)
     }
 

@@ -20,7 +20,7 @@ pub fn KnownBits.sign_extend(self, width: Width) -> KnownBits {
   claim every x: u64 {
     if @allows(x) { result.allows(wrapped(signed(x, @width), width)) }
   } by {
-    allowed_fits(self, x)
+    allowed_is_bounded(self, x)
     extending_keeps_order(@ones, x, @maybe_ones, @width)
     signed_wraps(sign_extended(x, @width), width)
     spec low = u64.wrap(sign_extended(@ones, @width))

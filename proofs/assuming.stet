@@ -71,13 +71,6 @@ proof fn not_equal_is_best(a: KnownBits, b: KnownBits) {
   )
 }
 
-proof fn ends_are_allowed(a: KnownBits) {
-  claim a.allows(a.ones) and a.allows(a.maybe_ones)
-  claim every x: u64 {
-    if a.allows(x) { a.ones <= x <= a.maybe_ones }
-  }
-}
-
 proof fn at_most_is_best(a: KnownBits, limit: u64) {
   claim is_best(a.at_most(limit), a, x => x <= limit)
 
@@ -151,6 +144,13 @@ proof fn unsigned_order_is_best(a: KnownBits, b: KnownBits, gap: u64) {
 
   ends_are_allowed(a)
   ends_are_allowed(b)
+  prove every x: u64, y: u64 {
+    if a.allows(x) and b.allows(y) { a.ones <= x and y <= b.maybe_ones }
+  } by {
+    allowed_is_bounded(a, x)
+    allowed_is_bounded(b, y)
+  }
+
   if a.ones + gap <= b.maybe_ones {
     spec (high, low) = (u64(b.maybe_ones - gap), u64(a.ones + gap))
     at_most_is_best(a, high)

@@ -6,13 +6,6 @@ spec fn has_digit(known: KnownBits, index: Int, is_one: Bool) -> Bool {
   if is_one { has_bit(known.maybe_ones, index) } else { not has_bit(known.ones, index) }
 }
 
-proof fn digits_are_bits(known: KnownBits, index: Int) {
-  require 0 <= index < known.width
-
-  claim (known.bit(index) == :one) == has_bit(known.ones, index)
-  claim (known.bit(index) == :zero) == not has_bit(known.maybe_ones, index)
-}
-
 spec fn is_within(inner: KnownBits, outer: KnownBits) -> Bool {
   outer.ones & ~inner.ones == 0 and inner.maybe_ones & ~outer.maybe_ones == 0
 }

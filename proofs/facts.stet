@@ -30,7 +30,7 @@ proof fn zero_extension_has_bits(a: KnownBits, output: KnownBits, x: u64) {
 
   claim output.allows(x) == has_bits(x, output.zeros(), output.ones)
 
-  allowed_fits(a, x)
+  allowed_is_bounded(a, x)
 }
 
 proof fn truncation_has_bits(output: KnownBits, x: u64) {
@@ -38,11 +38,6 @@ proof fn truncation_has_bits(output: KnownBits, x: u64) {
 
   sum_wraps(x, 0, output.width)
   masked_has_bits(output, x)
-}
-
-proof fn masked_has_bits(output: KnownBits, x: u64) {
-  claim output.allows(x & all_ones(output.width))
-    == has_bits(x, output.zeros(), output.ones) by bits
 }
 
 proof fn folding_has_bits(x: u64, width: Width, zeros: u64, ones: u64) {
@@ -58,7 +53,7 @@ proof fn sign_extension_has_bits(a: KnownBits, output: KnownBits, x: u64) {
   claim output.allows(wrapped(signed(x, a.width), output.width))
     == has_bits(x, fold_into_sign(output.zeros(), a.width), fold_into_sign(output.ones, a.width))
 
-  allowed_fits(a, x)
+  allowed_is_bounded(a, x)
   signed_wraps(sign_extended(x, a.width), output.width)
   masked_has_bits(output, u64.wrap(sign_extended(x, a.width)))
   folding_has_bits(x, a.width, output.zeros(), output.ones)

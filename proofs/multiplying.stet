@@ -28,14 +28,6 @@ proof fn one_row(start: u64, x: u64, y: u64, rest: u64) {
   prove next == done or next == done + (1 << place)
 }
 
-proof fn parts_are_allowed(known: KnownBits, x: u64) {
-  require known.allows(x)
-
-  claim (x & ~known.ones) & ~known.unknowns() == 0
-  claim known.ones & ~x == 0
-  claim known.ones <= x <= known.maybe_ones
-}
-
 proof fn products_keep_order(x: u64, greater_x: u64, y: u64, greater_y: u64) {
   require x <= greater_x, y <= greater_y
 
@@ -224,7 +216,7 @@ proof fn one_multiplication_is_the_best_product(a: KnownBits, b: KnownBits) {
   prove a.value() == a.ones and b.value() == b.ones
   prove product_by_ranges(a, b).allows(wrapped(a.ones * b.ones, a.width))
   product_wraps(a.ones, b.ones, a.width)
-  nothing_blurred(a.width, a.ones *% b.ones)
+  exactly_allows_just_one(a.width, a.ones *% b.ones)
   known_negation_is_the_product(a, b)
   known_negation_is_the_product(b, a)
 }
@@ -295,13 +287,4 @@ proof fn negation_knows_the_most(a: KnownBits, other: KnownBits, z: u64) {
   }
 
   allowed_bit_by_bit(other, z)
-}
-
-proof fn allowed_bit_by_bit(a: KnownBits, z: u64) {
-  require fits(z, a.width)
-  require every index in 0..a.width {
-    any x: u64 { a.allows(x) and has_bit(x, index) == has_bit(z, index) }
-  }
-
-  claim a.allows(z)
 }

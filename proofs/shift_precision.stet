@@ -132,7 +132,7 @@ proof fn stage_keeps_bits_real(
 
   claim has_real_bits(answer.join(answer.shift_by(kind, step)), a, kind, amount, next_rest)
 
-  allowed_fits(a, a.ones)
+  allowed_is_bounded(a, a.ones)
   stage_keeps_blend(shifting(a, a.ones, kind, amount), answer.ones, rest, step, next_rest)
   spec greatest = shifting(a, a.maybe_ones, kind, amount)
   stage_keeps_blend(greatest, answer.maybe_ones, rest, step, next_rest)
@@ -157,7 +157,7 @@ proof fn real_bit_is_found(
 
   // A one comes from the greatest integer, and a zero from the least.
   spec x = if is_one { a.maybe_ones } else { a.ones }
-  allowed_fits(a, x)
+  allowed_is_bounded(a, x)
   prove can_land(shifting(a, x, kind, amount), 0, index, is_one)
   prove every count: u64 {
     has_bit(shifted(x, kind, count, a.width), index) == lands_on(x, kind, count, a.width, index)

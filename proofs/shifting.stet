@@ -122,9 +122,3 @@ proof fn one_stage(x: u64, kind: Shift, count: u64, rest: u64, next_rest: u64, w
     }
   }
 }
-
-proof fn allowed_fits(known: KnownBits, x: u64) {
-  require known.allows(x)
-
-  claim fits(x, known.width)
-}

@@ -36,16 +36,6 @@ proof fn known_negation_is_known(a: KnownBits) {
   claim a.negate().unknowns() == 0 by bits
 }
 
-proof fn joined_bit(a: KnownBits, b: KnownBits, z: u64, index: Int) {
-  require a.width == b.width, a.join(b).allows(z), 0 <= index < 64
-
-  claim if has_bit(z, index) {
-    has_bit(a.maybe_ones, index) or has_bit(b.maybe_ones, index)
-  } else {
-    not (has_bit(a.ones, index) and has_bit(b.ones, index))
-  } by bits
-}
-
 // Negating some of a's negative integers only leaves open bits that real absolute values have.
 proof fn negating_is_precise(a: KnownBits, negatives: KnownBits, z: u64, index: Int) {
   require negatives.width == a.width, negatives.negate().allows(z), 0 <= index < a.width
@@ -62,7 +52,7 @@ proof fn negating_is_precise(a: KnownBits, negatives: KnownBits, z: u64, index: 
   prove every x: u64, y: u64 {
     if zero.allows(x) and negatives.allows(y) { absolute(y, a.width) == wrapped(x - y, a.width) }
   } by {
-    allowed_fits(a, y)
+    allowed_is_bounded(a, y)
     absolute_follows_the_sign(y, a.width)
   }
 }

@@ -153,12 +153,6 @@ proof fn oversized_are_tried(a: KnownBits, kind: Shift, amount: KnownBits, outpu
   )
 }
 
-proof fn constant_allows_itself(a: KnownBits, x: u64, y: u64) {
-  require a.allows(x)
-
-  claim exactly(a.width, x).allows(y) == (y == x) by bits
-}
-
 proof fn one_more_is_tried(
   found: (KnownBits, KnownBits)?,
   a: KnownBits,
@@ -187,7 +181,10 @@ proof fn one_more_is_tried(
   spec (done, next) = (Int(count), Int(count) + 1)
   spec just_count: KnownBits? = if amount.allows(count) { constant } else { none }
   prove every n: u64 { permits(just_count, n) == (amount.allows(n) and n == count) } by {
-    if amount.allows(count) { constant_allows_itself(amount, count, n) }
+    if amount.allows(count) {
+      allowed_is_bounded(amount, count)
+      exactly_allows_just_one(amount.width, count)
+    }
   }
 
   exact_is_best(just_count, amount, n => n == count)
@@ -232,11 +229,3 @@ proof fn all_are_tried(
     (x, n) => output.allows(shifted(x, kind, n, a.width)),
   )
 }
-
-proof fn fitting_has_bits(output: KnownBits, x: u64) {
-  require fits(x, output.width)
-
-  claim output.allows(x) == has_bits(x, output.zeros(), output.ones)
-}
-
-proof fn ones_fit(a: KnownBits) { claim a.ones <= all_ones(a.width) by bits }

@@ -49,30 +49,6 @@ proof fn extending_keeps_order(low: u64, x: u64, high: u64, width: Width) {
   )
 }
 
-proof fn blurred_allows(width: Width, value: u64, unknowns: u64, x: u64) {
-  require agree(x, value, unknowns)
-
-  claim blurred(width, value, unknowns).allows(x & all_ones(width))
-}
-
-proof fn blurred_agrees(width: Width, value: u64, unknowns: u64, x: u64) {
-  require blurred(width, value, unknowns).allows(x)
-
-  claim agree(x, value & all_ones(width), unknowns)
-}
-
-proof fn nothing_blurred(width: Width, value: u64) {
-  claim every x: u64 {
-    exactly(width, value).allows(x) == (x == value & all_ones(width))
-  }
-}
-
-proof fn blurred_bit(width: Width, value: u64, unknowns: u64, x: u64, index: Int) {
-  require blurred(width, value, unknowns).allows(x), 0 <= index < width
-
-  claim has_bit(x, index) == has_bit(value, index) or has_bit(unknowns, index)
-}
-
 // Changing one bit of an operand leaves the carry into that place alone, so it flips that bit.
 proof fn setting_flips_the_sum(x: u64, y: u64, index: Int) {
   require 0 <= index < 64
