@@ -13,7 +13,7 @@ part notation, join, logic, arithmetic, absolute, bounds, comparisons, shifts
 part multiplication, widths
 part facts, assuming, inferring, inferring_sums, inferring_shifts
 part precision, best_answers
-part proofs/values
+part proofs/words, proofs/values, proofs/widths
 part proofs/wrapping, proofs/shifting, proofs/shift_precision, proofs/multiplying
 part proofs/facts, proofs/logic, proofs/flipping, proofs/assuming, proofs/carries, proofs/addends
 part proofs/alternatives, proofs/sources, proofs/digits, proofs/signs

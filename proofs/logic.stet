@@ -1,5 +1,12 @@
-// Lemmas about working backward through and, or and xor. Each is about the left operand.
+// Lemmas about working backward through not, and, or and xor. Each is about the left operand.
 part of knownbits
+
+proof fn not_has_bits(a: KnownBits, output: KnownBits, x: u64) {
+  require a.width == output.width, a.allows(x)
+
+  spec flipped = output.bit_not()
+  claim output.allows(complement(x, a.width)) == has_bits(x, flipped.zeros(), flipped.ones) by bits
+}
 
 proof fn and_keeps(b: KnownBits, output: KnownBits, x: u64, y: u64) {
   require b.allows(y), output.allows(x & y)

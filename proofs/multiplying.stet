@@ -1,10 +1,6 @@
 // Lemmas about multiplying 64-bit words.
 part of knownbits
 
-proof fn product_wraps(x: u64, y: u64, width: Width) {
-  claim wrapped(x * y, width) == (x *% y) & all_ones(width)
-}
-
 proof fn product_splits(x_ones: u64, x: u64, y_ones: u64, y: u64) {
   require x_ones & ~x == 0, y_ones & ~y == 0
 
@@ -165,12 +161,6 @@ proof fn unsigned_bits_are_known(width: Width, low: u64, high: u64, z: u64, inde
   prove low & all_ones(width) == low
 
   leading_bits_are_known(width, low, high, z, index)
-}
-
-proof fn high_bits_agree(x: u64, y: u64, unknowns: u64, index: Int) {
-  require 0 <= index < 64, agree(x, y, unknowns), unknowns >> index == 0
-
-  claim x >> index == y >> index
 }
 
 proof fn ranges_ignore_order(a: KnownBits, b: KnownBits) {

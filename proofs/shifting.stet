@@ -11,12 +11,6 @@ spec fn lands_on(x: u64, kind: Shift, count: Int, width: Width, index: Int) -> B
   }
 }
 
-proof fn mask_keeps_low_bits(x: u64, width: Width, index: Int) {
-  require 0 <= index < 64
-
-  claim has_bit(x & all_ones(width), index) == (index < width and has_bit(x, index))
-}
-
 proof fn word_bit_moves(x: u64, count: Int, index: Int) {
   require 0 <= count < 64, 0 <= index < 64
 
@@ -28,12 +22,6 @@ proof fn signed_bit_moves(n: Int, count: Int, index: Int) {
   require Int.min_value() <= n <= Int.max_value(), 0 <= count < 64, 0 <= index < 64
 
   claim has_bit(u64.wrap(n >> count), index) == has_bit(u64.wrap(n), min(index + count, 63))
-}
-
-proof fn sign_fills_high_bits(x: u64, width: Width, index: Int) {
-  require 0 <= index < 64
-
-  claim has_bit(u64.wrap(sign_extended(x, width)), index) == has_bit(x, min(index, width - 1))
 }
 
 proof fn bit_moves(x: u64, kind: Shift, count: u64, width: Width, index: Int) {
@@ -55,14 +43,6 @@ proof fn bit_moves(x: u64, kind: Shift, count: u64, width: Width, index: Int) {
       signed_bit_moves(sign_extended(x, width), places, index)
       sign_fills_high_bits(x, width, min(index + places, 63))
     }
-  }
-}
-
-proof fn high_bits_are_zero(x: u64, width: Width) {
-  require fits(x, width)
-
-  claim every i in 0..64 {
-    if has_bit(x, i) { i < width }
   }
 }
 

@@ -21,22 +21,6 @@ proof fn bit_is_copied(x: u64, kind: Shift, count: u64, width: Width, index: Int
   bit_moves(x, kind, count, width, index)
 }
 
-proof fn all_ones_has_low_bits(width: Width) {
-  claim fits(all_ones(width), width)
-  claim every i in 0..64 { has_bit(all_ones(width), i) == (i < width) } by bits
-}
-
-proof fn has_bits_one_by_one(x: u64, zeros: u64, ones: u64) {
-  claim has_bits(x, zeros, ones) == every i in 0..64 {
-    not (has_bit(zeros, i) and has_bit(x, i)) and not (has_bit(ones, i) and not has_bit(x, i))
-  } by bits
-}
-
-proof fn has_a_bit_outside(mask: u64, other: u64) {
-  claim (mask & ~other != 0)
-    == any i in 0..64 { has_bit(mask, i) and not has_bit(other, i) } by bits
-}
-
 spec fn is_source(mask: u64, kind: Shift, count: u64, width: Width, source: Int) -> Bool {
   any i in 0..64 {
     has_bit(mask, i) and source_of(i, kind, count, width) == source

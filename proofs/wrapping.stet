@@ -1,17 +1,20 @@
 // Lemmas about arithmetic on 64-bit words, and how it relates to the claims' exact arithmetic.
 part of knownbits
 
-spec fn between(low: u64, x: u64, high: u64) -> Bool { low & ~x == 0 and x & ~high == 0 }
-
-// Whether x and y are the same apart from the bits in `unknowns`.
-spec fn agree(x: u64, y: u64, unknowns: u64) -> Bool { (x ^ y) & ~unknowns == 0 }
-
 proof fn sum_wraps(x: u64, y: u64, width: Width) {
   claim wrapped(x + y, width) == (x +% y) & all_ones(width)
 }
 
 proof fn difference_wraps(x: u64, y: u64, width: Width) {
   claim wrapped(x - y, width) == (x -% y) & all_ones(width)
+}
+
+proof fn product_wraps(x: u64, y: u64, width: Width) {
+  claim wrapped(x * y, width) == (x *% y) & all_ones(width)
+}
+
+proof fn signed_wraps(n: Int, width: Width) {
+  claim wrapped(n, width) == u64.wrap(n) & all_ones(width)
 }
 
 proof fn carries_are_bounded(a_low: u64, x: u64, a_high: u64, b_low: u64, y: u64, b_high: u64) {
@@ -32,21 +35,6 @@ proof fn borrows_are_bounded(a_low: u64, x: u64, a_high: u64, b_low: u64, y: u64
     a_low -% b_high,
     ((a_low -% b_high) ^ (a_high -% b_low)) | (a_high & ~a_low) | (b_high & ~b_low),
   ) by bits
-}
-
-proof fn signed_wraps(n: Int, width: Width) {
-  claim wrapped(n, width) == u64.wrap(n) & all_ones(width)
-}
-
-proof fn extending_keeps_order(low: u64, x: u64, high: u64, width: Width) {
-  require between(low, x, high)
-
-  spec extended_low = u64.wrap(sign_extended(low, width))
-  claim agree(
-    u64.wrap(sign_extended(x, width)),
-    extended_low,
-    extended_low ^ u64.wrap(sign_extended(high, width)),
-  )
 }
 
 // Changing one bit of an operand leaves the carry into that place alone, so it flips that bit.
