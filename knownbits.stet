@@ -13,10 +13,11 @@ part notation, join, logic, arithmetic, absolute, bounds, comparisons, shifts
 part multiplication, widths
 part facts, assuming, inferring, inferring_sums, inferring_shifts
 part precision, best_answers
-part proofs/words, proofs/values, proofs/widths
-part proofs/wrapping, proofs/shifting, proofs/shift_precision, proofs/multiplying
-part proofs/facts, proofs/logic, proofs/flipping, proofs/assuming, proofs/carries, proofs/addends
-part proofs/alternatives, proofs/sources, proofs/digits, proofs/signs
+part proofs/words, proofs/values, proofs/wrapping, proofs/logic, proofs/widths
+part proofs/negating, proofs/signs, proofs/shifting, proofs/shift_precision
+part proofs/multiplying, proofs/product_rows, proofs/product_ranges
+part proofs/facts, proofs/digits, proofs/alternatives, proofs/flipping
+part proofs/assuming, proofs/carries, proofs/addends, proofs/sources
 
 pub type Width = Int where 1 <= it <= 64
 

@@ -23,19 +23,6 @@ proof fn sign_splits(a: KnownBits, x: u64) {
   }
 }
 
-proof fn negating_allows(a: KnownBits, x: u64) {
-  claim if a.allows(x) { a.negate().allows(wrapped(0 - x, a.width)) }
-
-  spec zero = exactly(a.width, 0)
-  prove zero.allows(0)
-}
-
-proof fn known_negation_is_known(a: KnownBits) {
-  require a.unknowns() == 0
-
-  claim a.negate().unknowns() == 0 by bits
-}
-
 // Negating some of a's negative integers only leaves open bits that real absolute values have.
 proof fn negating_is_precise(a: KnownBits, negatives: KnownBits, z: u64, index: Int) {
   require negatives.width == a.width, negatives.negate().allows(z), 0 <= index < a.width
