@@ -126,40 +126,7 @@ pub proof fn infer_and_is_best(a: KnownBits, b: KnownBits, output: KnownBits) {
   spec answer = a.infer_bit_and(b, output)
   claim are_best(answer, a, b, (x, y) => output.allows(x & y))
 
-  // Each pair that fits is kept.
-  prove every x: u64, y: u64 {
-    if a.allows(x) and b.allows(y) and output.allows(x & y) {
-      permits(left_of(answer), x) and permits(right_of(answer), y)
-    }
-  } by {
-    and_keeps(b, output, x, y)
-    and_keeps(a, output, y, x)
-  }
-
-  if answer is some((left, right)) {
-    prove permits(left_of(answer), left.ones) and permits(right_of(answer), right.ones)
-    prove output.ones & ~a.maybe_ones == 0 and output.ones & ~b.maybe_ones == 0
-  }
-
-  // Each integer that's kept on the left has a partner,
-  prove every x: u64 {
-    if permits(left_of(answer), x) {
-      a.allows(x) and fits_left(b, (p, q) => output.allows(p & q), x)
-    }
-  } by {
-    and_partner(b, output, x)
-    are_partners(a, b, (p, q) => output.allows(p & q), x, b.ones | output.ones)
-  }
-
-  // and so has each one on the right.
-  prove every y: u64 {
-    if permits(right_of(answer), y) {
-      b.allows(y) and fits_right(a, (p, q) => output.allows(p & q), y)
-    }
-  } by {
-    and_partner(a, output, y)
-    are_partners(a, b, (p, q) => output.allows(p & q), a.ones | output.ones, y)
-  }
+  logic_is_best(:bit_and, a, b, output, (x, y) => output.allows(x & y))
 }
 
 pub proof fn infer_or_is_best(a: KnownBits, b: KnownBits, output: KnownBits) {
@@ -168,41 +135,7 @@ pub proof fn infer_or_is_best(a: KnownBits, b: KnownBits, output: KnownBits) {
   spec answer = a.infer_bit_or(b, output)
   claim are_best(answer, a, b, (x, y) => output.allows(x | y))
 
-  // Each pair that fits is kept.
-  prove every x: u64, y: u64 {
-    if a.allows(x) and b.allows(y) and output.allows(x | y) {
-      permits(left_of(answer), x) and permits(right_of(answer), y)
-    }
-  } by {
-    or_keeps(b, output, x, y)
-    or_keeps(a, output, y, x)
-  }
-
-  if answer is some((left, right)) {
-    prove output.zeros() & a.ones == 0 and output.zeros() & b.ones == 0
-  }
-
-  // Each integer that's kept on the left has a partner,
-  prove every x: u64 {
-    if permits(left_of(answer), x) {
-      a.allows(x) and fits_left(b, (p, q) => output.allows(p | q), x)
-    }
-  } by {
-    or_partner(a, b, output, x)
-    are_partners(a, b, (p, q) => output.allows(p | q), x, b.maybe_ones & output.maybe_ones)
-  }
-
-  // and so has each one on the right.
-  prove every y: u64 {
-    if permits(right_of(answer), y) {
-      b.allows(y) and fits_right(a, (p, q) => output.allows(p | q), y)
-    }
-  } by {
-    or_partner(b, a, output, y)
-    are_partners(a, b, (p, q) => output.allows(p | q), a.maybe_ones & output.maybe_ones, y)
-  }
-
-  exact_are_best(answer, a, b, (x, y) => output.allows(x | y))
+  logic_is_best(:bit_or, a, b, output, (x, y) => output.allows(x | y))
 }
 
 pub proof fn infer_xor_is_best(a: KnownBits, b: KnownBits, output: KnownBits) {
@@ -211,49 +144,7 @@ pub proof fn infer_xor_is_best(a: KnownBits, b: KnownBits, output: KnownBits) {
   spec answer = a.infer_bit_xor(b, output)
   claim are_best(answer, a, b, (x, y) => output.allows(x ^ y))
 
-  // Each pair that fits is kept.
-  prove every x: u64, y: u64 {
-    if a.allows(x) and b.allows(y) and output.allows(x ^ y) {
-      permits(left_of(answer), x) and permits(right_of(answer), y)
-    }
-  } by {
-    xor_keeps(b, output, x, y)
-    xor_keeps(a, output, y, x)
-  }
-
-  // Each integer that's kept on the left has a partner,
-  prove every x: u64 {
-    if permits(left_of(answer), x) {
-      a.allows(x) and fits_left(b, (p, q) => output.allows(p ^ q), x)
-    }
-  } by {
-    xor_partner(b, output, x)
-    are_partners(
-      a,
-      b,
-      (p, q) => output.allows(p ^ q),
-      x,
-      b.ones | ((x ^ output.ones) & b.unknowns()),
-    )
-  }
-
-  // and so has each one on the right.
-  prove every y: u64 {
-    if permits(right_of(answer), y) {
-      b.allows(y) and fits_right(a, (p, q) => output.allows(p ^ q), y)
-    }
-  } by {
-    xor_partner(a, output, y)
-    are_partners(
-      a,
-      b,
-      (p, q) => output.allows(p ^ q),
-      a.ones | ((y ^ output.ones) & a.unknowns()),
-      y,
-    )
-  }
-
-  exact_are_best(answer, a, b, (x, y) => output.allows(x ^ y))
+  logic_is_best(:bit_xor, a, b, output, (x, y) => output.allows(x ^ y))
 }
 
 pub proof fn assume_is_best(a: KnownBits, comparison: Comparison, b: KnownBits, outcome: Bool) {
