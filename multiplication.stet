@@ -22,7 +22,7 @@ pub fn KnownBits.multiply(self, other: KnownBits) -> KnownBits {
 
   claim if @unknowns() | other.unknowns() == 0 { result.unknowns() == 0 }
 
-  // precision.stet says what these mean for a caller.
+  // laws/products.stet says what these mean for a caller.
   claim if other.is_minus_one() { result == @negate() }
   claim if @is_minus_one() { result == other.negate() }
   claim every z: u64 {
