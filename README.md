@@ -116,8 +116,7 @@ Integers *fit* if the operands allow them and the fact is true of them.
 
 ## What's proved
 
-These hold for every width and every operand. The claims are beside the code, and in laws/ and
-proved.stet.
+These hold for every width and every operand. The claims are beside the code, and in laws/.
 
 - Run logic, arithmetic, a shift or a change of width on any integers that the operands allow, and the
   computed value allows the result.

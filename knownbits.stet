@@ -12,6 +12,7 @@ part words, narrowing
 part notation, join, logic, arithmetic, absolute, bounds, comparisons, shifts
 part multiplication, widths
 part facts, assuming, inferring, inferring_sums, inferring_shifts
+part laws/values, laws/valid_calls, laws/known_operands
 part laws/precision, laws/products, laws/learning
 part proofs/words, proofs/values, proofs/wrapping, proofs/logic, proofs/widths
 part proofs/negating, proofs/signs, proofs/shifting, proofs/shift_precision

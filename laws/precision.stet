@@ -1,8 +1,61 @@
-// Laws which say that an operation knows every bit that's the same in all of its results.
-//
-// Each takes any integer z that the answer allows and any one bit of it, and finds a real result
-// that has the same bit. So a bit is only unknown if it's zero in one result and one in another.
+// Laws which say that an operation knows every bit that's the same in all of its results. `shift`,
+// `zero_extend` and `join` claim as much beside their code.
 part of knownbits
+
+// An operation is *exact* if each integer z that its answer allows is a real result. Each proof
+// names operands that give it.
+
+pub proof fn not_is_exact(a: KnownBits, z: u64) {
+  require a.bit_not().allows(z)
+
+  claim any x: u64 { a.allows(x) and complement(x, a.width) == z }
+
+  spec x = complement(z, a.width)
+  prove a.allows(x) and complement(x, a.width) == z
+}
+
+pub proof fn and_is_exact(a: KnownBits, b: KnownBits, z: u64) {
+  require a.width == b.width, a.bit_and(b).allows(z)
+
+  claim any x: u64, y: u64 { a.allows(x) and b.allows(y) and x & y == z }
+
+  spec x = z | a.ones
+  spec y = z | b.ones
+  prove a.allows(x) and b.allows(y) and x & y == z
+}
+
+pub proof fn or_is_exact(a: KnownBits, b: KnownBits, z: u64) {
+  require a.width == b.width, a.bit_or(b).allows(z)
+
+  claim any x: u64, y: u64 { a.allows(x) and b.allows(y) and x | y == z }
+
+  spec x = z & ~a.zeros()
+  spec y = z & ~b.zeros()
+  prove a.allows(x) and b.allows(y) and x | y == z
+}
+
+pub proof fn xor_is_exact(a: KnownBits, b: KnownBits, z: u64) {
+  require a.width == b.width, a.bit_xor(b).allows(z)
+
+  claim any x: u64, y: u64 { a.allows(x) and b.allows(y) and x ^ y == z }
+
+  spec x = a.ones | ((z ^ b.ones) & a.unknowns())
+  spec y = x ^ z
+  prove a.allows(x) and b.allows(y) and x ^ y == z
+}
+
+pub proof fn truncate_is_exact(a: KnownBits, width: Width, z: u64) {
+  require width <= a.width, a.truncate(width).allows(z)
+
+  claim any x: u64 { a.allows(x) and wrapped(x, width) == z }
+
+  spec x = z | a.ones
+  sum_wraps(x, 0, width)
+  prove a.allows(x) and x & all_ones(width) == z
+}
+
+// An operation is *precise* if each bit of such a z, taken alone, is found in a real result. So a
+// bit is only unknown if it's zero in one result and one in another.
 
 pub proof fn add_is_precise(a: KnownBits, b: KnownBits, z: u64, index: Int) {
   require a.width == b.width, a.add(b).allows(z), 0 <= index < a.width
@@ -143,15 +196,4 @@ pub proof fn sign_extend_is_precise(a: KnownBits, width: Width, z: u64, index: I
 
   // and cutting that down to the width leaves the bit alone.
   mask_keeps_low_bits(u64.wrap(sign_extended(x, a.width)), width, index)
-}
-
-// Truncating does better, since all of z is a real result.
-pub proof fn truncate_is_exact(a: KnownBits, width: Width, z: u64) {
-  require width <= a.width, a.truncate(width).allows(z)
-
-  claim any x: u64 { a.allows(x) and wrapped(x, width) == z }
-
-  spec x = z | a.ones
-  sum_wraps(x, 0, width)
-  prove a.allows(x) and x & all_ones(width) == z
 }

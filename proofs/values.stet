@@ -29,6 +29,22 @@ proof fn digits_are_bits(known: KnownBits, index: Int) {
   claim (known.bit(index) == :zero) == not has_bit(known.maybe_ones, index)
 }
 
+proof fn same_bits_are_equal(a: KnownBits, b: KnownBits) {
+  require a.width == b.width, every index in 0..a.width { a.bit(index) == b.bit(index) }
+
+  claim a == b
+
+  prove every index in 0..64 { has_bit(a.ones, index) == has_bit(b.ones, index) } by {
+    if index < a.width { prove a.bit(index) == b.bit(index) }
+  }
+
+  prove every index in 0..64 { has_bit(a.zeros(), index) == has_bit(b.zeros(), index) } by {
+    if index < a.width { prove a.bit(index) == b.bit(index) }
+  }
+
+  prove a.ones == b.ones and a.zeros() == b.zeros()
+}
+
 proof fn fitting_has_bits(output: KnownBits, x: u64) {
   require fits(x, output.width)
 
