@@ -31,6 +31,4 @@ result, or in all the integers that fit. Each rule holds at every width, and tak
      allows the most negative integer.
 
 ## Other rules
-- A product knows every bit that long multiplication finds, with either operand first. The tests'
-  `long_product` spells that method out.
 - Learning from a fact takes microseconds at most, even with all 64 bits unknown.

@@ -1,7 +1,7 @@
 import knownbits { KnownBits }
 import ./model { best_answer, bits, wrap }
 
-test "the example in README.md gives what its comments say" {
+test "README.md's first program gives what it says" {
   index = KnownBits.parse("0000????")
   offset = index.multiply(KnownBits.constant(8, 4)).add(KnownBits.constant(8, 1))
   expect "{offset}" == "00????01"
