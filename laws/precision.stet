@@ -121,10 +121,7 @@ pub proof fn abs_is_precise(a: KnownBits, z: u64, index: Int) {
   }
 
   match a.bit(a.width - 1) {
-    :zero => {
-      sign_splits(a, z)
-      absolute_follows_the_sign(z, a.width)
-    }
+    :zero => { absolute_follows_the_sign(z, a.width) }
     :one => { negating_is_precise(a, a, z, index) }
     :unknown => {
       // One side of the join has z's bit, in its greatest integer for a one and its least for a
@@ -165,7 +162,6 @@ pub proof fn abs_knows_its_sign(a: KnownBits) {
       has_bit(absolute(x, a.width), a.width - 1) == (x == most_negative)
     }
   } by {
-    allowed_is_bounded(a, x)
     only_the_least_stays_negative(x, a.width)
   }
 
@@ -186,9 +182,11 @@ pub proof fn sign_extend_is_precise(a: KnownBits, width: Width, z: u64, index: I
   spec low = u64.wrap(sign_extended(a.ones, a.width))
   spec high = u64.wrap(sign_extended(a.maybe_ones, a.width))
   blurred_bit(width, low, low ^ high, z, index)
+
+  // Both ends copy the same bit of the operand, so a one in the least is a one in the greatest.
   sign_fills_high_bits(a.ones, a.width, index)
   sign_fills_high_bits(a.maybe_ones, a.width, index)
-  prove if has_bit(low, index) { has_bit(high, index) }
+  prove if has_bit(low, index) { has_bit(high, index) }  // So z's bit is in one of them.
 
   // So x gives z's bit when it's extended to a whole word,
   prove has_bit(u64.wrap(sign_extended(x, a.width)), index) == has_bit(z, index)

@@ -146,9 +146,6 @@ proof fn unsigned_order_is_best(a: KnownBits, b: KnownBits, gap: u64) {
   ends_are_allowed(b)
   prove every x: u64, y: u64 {
     if a.allows(x) and b.allows(y) { a.ones <= x and y <= b.maybe_ones }
-  } by {
-    allowed_is_bounded(a, x)
-    allowed_is_bounded(b, y)
   }
 
   if a.ones + gap <= b.maybe_ones {

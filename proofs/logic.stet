@@ -166,16 +166,13 @@ proof fn logic_is_best(
     if permits(left_of(answer), x) { a.allows(x) and fits_left(b, fact, x) }
   } by {
     logic_finds_a_partner(logic, a, b, output, x)
-    are_partners(a, b, fact, x, partner(logic, b, output, x))
   }
 
   // and so has each one on the right, which is the same question turned around.
   prove every y: u64 {
     if permits(right_of(answer), y) { b.allows(y) and fits_right(a, fact, y) }
   } by {
-    prove permits(left_of(inferred(logic, b, a, output)), y)
     logic_finds_a_partner(logic, b, a, output, y)
-    are_partners(a, b, fact, partner(logic, a, output, y), y)
   }
 
   exact_are_best(answer, a, b, fact)

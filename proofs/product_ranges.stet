@@ -77,7 +77,7 @@ proof fn product_range_is_tight(a: KnownBits, b: KnownBits, least: Int, greatest
 
   // The signed bounds are allowed integers, so each of the four is a real product.
   prove least <= a.signed_min() * b.signed_min() <= greatest
-  prove least <= a.signed_min() * b.signed_max() <= greatest
+  prove least <= a.signed_min() * b.signed_max() <= greatest  // It pairs unlike ends.
   prove least <= a.signed_max() * b.signed_min() <= greatest
   prove least <= a.signed_max() * b.signed_max() <= greatest
 }

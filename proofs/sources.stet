@@ -33,7 +33,6 @@ proof fn sources_are_found(mask: u64, kind: Shift, count: u64, width: Width, sou
   claim has_bit(sources(mask, kind, count, width), source)
     == (source < width and is_source(mask, kind, count, width, source))
 
-  high_bits_are_zero(mask, width)
   if kind == :left {
     // A left shift's sources are found by shifting the mask back.
     bit_is_copied(mask, :right_unsigned, count, width, source)
@@ -44,7 +43,6 @@ proof fn sources_are_found(mask: u64, kind: Shift, count: u64, width: Width, sou
     }
 
     if kind == :right_signed {
-      all_ones_has_low_bits(width)
       spec kept = shift_word(all_ones(width), :right_unsigned, count, width)
 
       has_a_bit_outside(mask, kept)
@@ -171,6 +169,7 @@ proof fn one_more_is_tried(
     }
   }
 
+  // So both halves of this count's answer are the best.
   exact_is_best(just_count, amount, n => n == count)
   infer_shift_by_is_best(a, kind, count, output)
   separate_are_best(
